@@ -1,0 +1,58 @@
+// The tutor's file of phrases. Each line is `situation | call`.
+import unicode
+
+pub data Phrase { situation: Text, call: Text }
+
+// The phrases, in the order that they are to be introduced.
+pub type Deck = List<Phrase> where it.size > 0
+
+pub table Fault | message: LogLine {
+  no_bar        | "expected a situation, a | and a call"
+  extra_bar     | "there's more than one |"
+  no_situation  | "there's no situation before the |"
+  no_call       | "there's no call after the |"
+}
+
+pub type Error = bad_line(number: Int, fault: Fault) | no_phrases
+
+Error is Shown {
+  fn text(self) -> LogLine {
+    match self {
+      :bad_line(number, fault) => "line {number}: {fault.message}"
+      :no_phrases => "the file has no phrases"
+    }
+  }
+}
+
+const byte_order_mark = "\u{feff}"
+
+pub fn parse(text: Str) -> Deck {
+  var phrases = List<Phrase>()
+  for index, raw_line in text.trim_prefix(byte_order_mark).lines() {
+    line = printable(raw_line)
+    if line.is_empty() or line.starts_with("#") { continue }
+    phrases.push(parse_phrase(line) catch fault { fail Error.bad_line(index + 1, fault) })
+  }
+
+  if phrases.is_empty() { fail Error.no_phrases }
+  phrases
+}
+
+fn parse_phrase(line: Str) -> Phrase {
+  (situation, some(call)) = line.cut('|') else fail Fault.no_bar
+  if call.has('|') { fail Fault.extra_bar }
+  if situation.is_blank() { fail Fault.no_situation }
+  if call.is_blank() { fail Fault.no_call }
+  Phrase { situation: situation.trim(), call: call.trim() }
+}
+
+// Leaves one space between words, and drops the invisible characters that would control a terminal.
+// They come with pasted text, and a tutor who was asked to remove one couldn't find it.
+fn printable(line: Str) -> Text {
+  var kept = ""
+  for char in line.chars {
+    if char.is_space() or not char.is_unsafe_to_print() { kept.push_char(char) }
+  }
+
+  unicode.words(kept).join(" ")
+}

@@ -1,0 +1,11 @@
+// What the screen shows, and what each key does.
+import extra/term_ui as ui
+import ./deck { Deck }
+
+// This runs again after every key or timer, so change the state only inside a handler, such as
+// `if ui.is_pressed(…)` or `if ui.every(…)`.
+pub fn show(phrases: Deck) {
+  ui.label("Phrase drill: {phrases.size.with_noun("phrase", "phrases")}")
+  if ui.is_pressed(:char('q'), help: "quit") { ui.quit() }
+  ui.key_help()
+}
