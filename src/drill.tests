@@ -1,0 +1,44 @@
+import ./pace { Kind }
+
+// Plays a whole session. The answers are used in turn, and after the last every call is said.
+fn play(length: Duration, phrase_count: Size, answers: [Answer] = []) -> List<Turn> {
+  var drill = Drill.new(Bounds { length, phrase_count })
+  while drill.current is not none { drill.advance(answers.get(drill.turns.size) else :said) }
+  drill.turns
+}
+
+fn timetable(turns: [Turn]) -> List<(Int, Kind)> {
+  turns.map(turn => (turn.prompt.start.seconds(), turn.prompt.kind))
+}
+
+test "a phrase comes back at growing intervals" {
+  expect timetable(play(5m, 1)) == [
+    (0, :introduction),
+    (23, :repeat(:first)),
+    (65, :repeat(:second)),
+    (136, :repeat(:third)),
+    (266, :repeat(:fourth)),
+  ]
+}
+
+test "a missed phrase starts again from the first level" {
+  expect timetable(play(4m, 1, [:said, :said, :said, :missed])[3..])
+    == [(136, :repeat(:third)), (161, :repeat(:first)), (203, :repeat(:second))]
+}
+
+type Seconds = Int where 120 <= it <= 1800
+type PhraseCount = Int where 1 <= it <= 30
+
+test "prompts don't overlap or pass the end" (
+  seconds: Seconds,
+  count: PhraseCount,
+  answers: List<Answer>,
+) {
+  var free_at = 0s
+  for turn in play(1s * seconds, count, answers) {
+    expect turn.prompt.start >= free_at
+    free_at = turn.prompt.end()
+  }
+
+  expect 0s < free_at <= 1s * seconds
+}

@@ -1,0 +1,40 @@
+const roomy = Bounds { length: 1h, phrase_count: 9 }
+
+fn card(level: Level, due: Duration) -> Card { Card { level, due } }
+
+test "a new phrase is introduced while nothing is due" {
+  expect next_prompt([card(:first, 23s)], 8s, roomy)
+    == Prompt { phrase: 1, kind: :introduction, start: 8s }
+}
+
+test "a repeat that's due goes before a new phrase" {
+  expect next_prompt([card(:last, 60s)], 60s, roomy)
+    == Prompt { phrase: 0, kind: :repeat(:last), start: 60s }
+}
+
+test "of the repeats that are due, the lowest level goes first, and then the one due longest" {
+  cards = [card(:third, 10s), card(:first, 50s), card(:first, 40s)]
+  expect next_prompt(cards, 60s, roomy) == Prompt { phrase: 2, kind: :repeat(:first), start: 60s }
+}
+
+test "with no phrase left to introduce, the player rests until one is due" {
+  expect next_prompt([card(:first, 90s), card(:third, 80s)], 60s, Bounds {
+    ..roomy,
+    phrase_count: 2,
+  }) == Prompt { phrase: 1, kind: :repeat(:third), start: 80s }
+}
+
+test "a prompt may end with the session, but not after it" {
+  cards = [card(:first, 0s), card(:last, 0s)]
+  bounds = Bounds { length: 10m, phrase_count: 2 }
+  expect next_prompt(cards, 10m - 12s, bounds)?.phrase == 0
+  expect next_prompt(cards, 10m - 11s, bounds)?.phrase == 1
+  expect next_prompt(cards, 10m - 6s, bounds) is none
+}
+
+test "the gap is counted from the end of the prompt" {
+  prompt = Prompt { phrase: 1, kind: :repeat(:third), start: 100s }
+  cards = [card(:last, 5m), card(:third, 90s)]
+  expect after(cards, prompt, :said) == [card(:last, 5m), card(:fourth, 110s + 2m)]
+  expect after(cards, prompt, :missed) == [card(:last, 5m), card(:first, 110s + 15s)]
+}
