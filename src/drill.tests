@@ -42,3 +42,30 @@ test "prompts don't overlap or pass the end" (
 
   expect 0s < free_at <= 1s * seconds
 }
+
+fn expect_first_repeats(turns: [Turn]) {
+  for turn in turns {
+    expect turns.count(other => other.prompt.phrase == turn.prompt.phrase) >= 3
+  }
+}
+
+test "every phrase that's introduced is asked twice" (
+  seconds: Seconds,
+  count: PhraseCount,
+  answers: List<Answer>,
+) {
+  expect_first_repeats(play(1s * seconds, count, answers))
+}
+
+test "a player who misses everything still gets every first repeat" {
+  for seconds in 120..600 {
+    expect_first_repeats(play(1s * seconds, 30, List.filled(99, Answer.missed)))
+  }
+}
+
+fn introductions(turns: [Turn]) -> Int { turns.count(turn => turn.prompt.kind is :introduction) }
+
+test "a player who struggles is given fewer new phrases" {
+  expect introductions(play(20m, 30)) == 21
+  expect introductions(play(20m, 30, List.filled(200, Answer.missed))) == 3
+}

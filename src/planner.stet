@@ -1,9 +1,15 @@
 // Chooses the next prompt from where each phrase stands.
-import ./pace { Answer, Level, Prompt }
+import ./pace { Answer, Kind, Level, Prompt }
 
 // Where an introduced phrase stands. A list of cards is in the deck's order, and ends at the first
 // phrase that hasn't been introduced.
-pub data Card { level: Level, due: Duration }
+pub data Card { level: Level, due: Duration, owed: Owed }
+
+// Introducing a phrase promises the player this many repeats of it.
+pub const first_repeats = 2
+
+// How many of a phrase's first repeats are still to come.
+pub type Owed = Int where 0 <= it <= first_repeats
 
 // What a session has to work with.
 pub data Bounds { length: Duration, phrase_count: Size }
@@ -12,21 +18,44 @@ pub data Bounds { length: Duration, phrase_count: Size }
 pub fn after(cards: [Card], prompt: Prompt, answer: Answer) -> List<Card> {
   var changed = copy cards
   match prompt.kind {
-    :introduction => changed.push(Card { level: :first, due: prompt.end() + Level.first.gap })
-    :repeat(asked_at) => {
-      level = asked_at.after(answer)
-      changed[prompt.phrase] = Card { level, due: prompt.end() + level.gap }
+    :introduction => changed.push(card_from(prompt, :first, first_repeats))
+    :repeat(level) => {
+      owed = max(cards[prompt.phrase].owed - 1, 0)
+      changed[prompt.phrase] = card_from(prompt, level.after(answer), owed)
     }
   }
 
   changed
 }
 
+fn card_from(prompt: Prompt, level: Level, owed: Owed) -> Card {
+  Card { level, due: prompt.end() + level.gap, owed }
+}
+
 // Returns the prompt to give when the screen comes free at `now`, or none if the session is over.
 pub fn next_prompt(cards: [Card], now: Duration, bounds: Bounds) -> Prompt? {
-  candidates(cards, now, bounds)
-    .filter(prompt => prompt.end() <= bounds.length)
-    .min_by(prompt => (prompt.start, rank(prompt), due(cards, prompt)))
+  allowed = candidates(cards, now, bounds).filter(prompt => fits(cards, prompt, bounds.length))
+  allowed.min_by(prompt => (prompt.start, rank(prompt), due(cards, prompt)))
+}
+
+// A prompt fits if it's over by the end, and leaves room for every repeat that's then owed. Saying
+// the call leads to a longer gap than missing it, so that's the answer to allow for.
+fn fits(cards: [Card], prompt: Prompt, length: Duration) -> Bool {
+  prompt.end() <= length and has_room(after(cards, prompt, :said), prompt.end(), length)
+}
+
+// Whether the owed repeats are sure to be over by `length`, whichever of them are missed. A phrase
+// can be held up only by its own gaps and by owed repeats, so it allows for all of both, and takes
+// each repeat to be as long as one can be.
+fn has_room(cards: [Card], now: Duration, length: Duration) -> Bool {
+  longest_repeat = Kind.repeat(:first).length()
+  owed_time = longest_repeat * cards.sum(card => card.owed)
+  cards.all(card => card.owed == 0 or max(now, card.due) + later_gaps(card) + owed_time <= length)
+}
+
+// The longest that a phrase may wait between the repeats that it's owed.
+fn later_gaps(card: Card) -> Duration {
+  if card.owed == first_repeats { Level.second.gap } else { 0s }
 }
 
 // Each phrase that could be next, at the earliest time that it could start.

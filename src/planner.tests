@@ -1,6 +1,6 @@
 const roomy = Bounds { length: 1h, phrase_count: 9 }
 
-fn card(level: Level, due: Duration) -> Card { Card { level, due } }
+fn card(level: Level, due: Duration, owed: Owed = 0) -> Card { Card { level, due, owed } }
 
 test "a new phrase is introduced while nothing is due" {
   expect next_prompt([card(:first, 23s)], 8s, roomy)
@@ -37,4 +37,22 @@ test "the gap is counted from the end of the prompt" {
   cards = [card(:last, 5m), card(:third, 90s)]
   expect after(cards, prompt, :said) == [card(:last, 5m), card(:fourth, 110s + 2m)]
   expect after(cards, prompt, :missed) == [card(:last, 5m), card(:first, 110s + 15s)]
+}
+
+test "a phrase is introduced only if its first repeats fit" {
+  // The introduction takes 8s, the gaps 15s and 30s, and each repeat up to 12s.
+  expect next_prompt([], 1h - 77s, roomy)?.kind == :introduction
+  expect next_prompt([], 1h - 76s, roomy) is none
+}
+
+test "a new phrase also leaves room for what the others are owed" {
+  cards = [card(:second, 1h - 60s, owed: 1)]
+  expect next_prompt(cards, 1h - 89s, roomy)?.kind == :introduction
+  expect next_prompt(cards, 1h - 88s, roomy)?.kind == :repeat(:second)
+}
+
+test "the last of the time goes to an owed repeat, and not to a missed phrase" {
+  cards = [card(:first, 0s), card(:second, 0s, owed: 1)]
+  expect next_prompt(cards, 1h - 24s, roomy)?.phrase == 0
+  expect next_prompt(cards, 1h - 23s, roomy)?.phrase == 1
 }
