@@ -69,3 +69,12 @@ test "a player who struggles is given fewer new phrases" {
   expect introductions(play(20m, 30)) == 21
   expect introductions(play(20m, 30, List.filled(200, Answer.missed))) == 3
 }
+
+test "for a player who misses nothing, the real gaps never shrink, however busy the session is" {
+  turns = play(30m, each(1..40))
+  for phrase in 0..introductions(turns) {
+    prompts = turns.map(turn => turn.prompt).filter(prompt => prompt.phrase == phrase)
+    gaps = List.filled_by(prompts.size - 1, at => prompts[at + 1].start - prompts[at].end())
+    expect gaps.is_sorted()
+  }
+}

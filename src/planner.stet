@@ -3,7 +3,9 @@ import ./pace { Answer, Kind, Level, Prompt }
 
 // Where an introduced phrase stands. A list of cards is in the deck's order, and ends at the first
 // phrase that hasn't been introduced.
-pub data Card { level: Level, due: Duration, owed: Owed }
+pub data Card { level: Level, last_end: Duration, gap: Duration, owed: Owed }
+
+pub fn Card.due(self) -> Duration { @last_end + @gap }
 
 // Introducing a phrase promises the player this many repeats of it.
 pub const first_repeats = 2
@@ -17,19 +19,29 @@ pub data Bounds { length: Duration, phrase_count: Size }
 // Returns the cards as they are once this prompt has been answered.
 pub fn after(cards: [Card], prompt: Prompt, answer: Answer) -> List<Card> {
   var changed = copy cards
-  match prompt.kind {
-    :introduction => changed.push(card_from(prompt, :first, first_repeats))
-    :repeat(level) => {
-      owed = max(cards[prompt.phrase].owed - 1, 0)
-      changed[prompt.phrase] = card_from(prompt, level.after(answer), owed)
-    }
+  if prompt.kind is :introduction {
+    changed.push(Card {
+      level: :first,
+      last_end: prompt.end(),
+      gap: Level.first.gap,
+      owed: first_repeats,
+    })
+  } else {
+    changed[prompt.phrase] = cards[prompt.phrase].repeated(prompt, answer)
   }
 
   changed
 }
 
-fn card_from(prompt: Prompt, level: Level, owed: Owed) -> Card {
-  Card { level, due: prompt.end() + level.gap, owed }
+fn Card.repeated(self, prompt: Prompt, answer: Answer) -> Card {
+  level = @level.after(answer)
+  owed = max(@owed - 1, 0)
+
+  // Other phrases can keep one waiting for longer than its next level's gap. If the player still
+  // knew it, the gap mustn't shrink. An owed repeat keeps the gap that its room was set aside for.
+  waited = prompt.start - @last_end
+  gap = if answer is :said and owed == 0 { max(level.gap, waited) } else { level.gap }
+  Card { level, last_end: prompt.end(), gap, owed }
 }
 
 // Returns the prompt to give when the screen comes free at `now`, or none if the session is over.
@@ -50,7 +62,7 @@ fn fits(cards: [Card], prompt: Prompt, length: Duration) -> Bool {
 fn has_room(cards: [Card], now: Duration, length: Duration) -> Bool {
   longest_repeat = Kind.repeat(:first).length()
   owed_time = longest_repeat * cards.sum(card => card.owed)
-  cards.all(card => card.owed == 0 or max(now, card.due) + later_gaps(card) + owed_time <= length)
+  cards.all(card => card.owed == 0 or max(now, card.due()) + later_gaps(card) + owed_time <= length)
 }
 
 // The longest that a phrase may wait between the repeats that it's owed.
@@ -69,7 +81,7 @@ fn candidates(cards: [Card], now: Duration, bounds: Bounds) -> List<Prompt> {
 }
 
 fn repeat_of(cards: [Card], phrase: Size, now: Duration) -> Prompt {
-  Prompt { phrase, kind: :repeat(cards[phrase].level), start: max(now, cards[phrase].due) }
+  Prompt { phrase, kind: :repeat(cards[phrase].level), start: max(now, cards[phrase].due()) }
 }
 
 // Orders the prompts that could start at the same time. A short gap suffers most from a delay, so
@@ -82,5 +94,5 @@ fn rank(prompt: Prompt) -> Int {
 }
 
 fn due(cards: [Card], prompt: Prompt) -> Duration {
-  if prompt.kind is :introduction { prompt.start } else { cards[prompt.phrase].due }
+  if prompt.kind is :introduction { prompt.start } else { cards[prompt.phrase].due() }
 }

@@ -1,6 +1,8 @@
 const roomy = Bounds { length: 1h, phrase_count: 9 }
 
-fn card(level: Level, due: Duration, owed: Owed = 0) -> Card { Card { level, due, owed } }
+fn card(level: Level, due: Duration, owed: Owed = 0) -> Card {
+  Card { level, last_end: due - level.gap, gap: level.gap, owed }
+}
 
 test "a new phrase is introduced while nothing is due" {
   expect next_prompt([card(:first, 23s)], 8s, roomy)
@@ -55,4 +57,11 @@ test "the last of the time goes to an owed repeat, and not to a missed phrase" {
   cards = [card(:first, 0s), card(:second, 0s, owed: 1)]
   expect next_prompt(cards, 1h - 24s, roomy)?.phrase == 0
   expect next_prompt(cards, 1h - 23s, roomy)?.phrase == 1
+}
+
+test "a phrase that was kept waiting, and was still said, doesn't get a shorter gap next" {
+  prompt = Prompt { phrase: 0, kind: :repeat(:third), start: 200s }
+  cards = [Card { level: :third, last_end: 62s, gap: 1m, owed: 0 }]
+  expect after(cards, prompt, :said)[0].gap == 138s
+  expect after(cards, prompt, :missed)[0].gap == 15s
 }
