@@ -1,0 +1,87 @@
+// A drill as the player meets it: with a clock that can be paused, and keys that act on the prompt
+// that's showing. There are no ports here, so the caller says how much time has passed.
+import ./drill { Drill }
+import ./pace { Answer, Prompt }
+import ./planner { Bounds }
+
+pub type Status =
+  | ready
+  | running
+  | paused
+  | finishing  // It's running, and will be over when the current prompt is.
+  | over
+
+// The most that the clock moves at once. A longer delay means that the program was suspended or the
+// terminal was stuck, so the player saw nothing, and counting it would cut a prompt off.
+pub const max_step = 250ms
+
+pub type Session {
+  pub readonly drill: Drill,
+  pub readonly status: Status = :ready,
+  // The time that the session has run for, without its pauses.
+  pub readonly clock: Duration = 0s,
+  // The answer to the current prompt, which counts as said unless the player marks it.
+  pub readonly answer: Answer = :said,
+}
+
+pub fn Session.new(bounds: Bounds) -> Session { Session { drill: Drill.new(bounds) } }
+
+// The prompt that has the screen, or none during a rest.
+pub fn Session.showing(self) -> Prompt? {
+  if @status is :ready | :over { return none }
+  prompt = try @drill.current
+  if prompt.start <= @clock { prompt } else { none }
+}
+
+// Whether there's a prompt that the player could miss. An introduction asks nothing.
+pub fn Session.is_asking(self) -> Bool { @showing()?.kind is some(:repeat(_)) }
+
+pub fn Session.start(edit self) {
+  if @status is :ready {
+    @status = if @drill.current is none { :over } else { :running }
+  }
+}
+
+pub fn Session.tick(edit self, elapsed: Duration) {
+  require elapsed >= 0s
+
+  if @status is not (:running | :finishing) { return }
+  prompt = @drill.current else panic("a running session has a prompt")
+  @clock += min(elapsed, max_step)
+  if @clock < prompt.end() { return }
+
+  @record_answer()
+  if @status is :finishing or @drill.current is none {
+    @clock = prompt.end()
+    @status = :over
+  }
+}
+
+fn Session.record_answer(edit self) {
+  @drill.advance(@answer)
+  @answer = :said
+}
+
+// Pressing twice is the same as pressing once, since a key that's held repeats.
+pub fn Session.mark_miss(edit self) {
+  if @is_asking() { @answer = :missed }
+}
+
+pub fn Session.toggle_pause(edit self) {
+  match @status {
+    :running | :finishing => @status = :paused
+    :paused => @status = :running
+    :ready | :over => {}
+  }
+}
+
+// Ends the session once the prompt that's running is over. Asking again ends it at once.
+pub fn Session.finish(edit self) {
+  if @status is :running and @showing() is not none { @status = :finishing } else { @stop() }
+}
+
+// Ends the session at once. An unfinished prompt isn't counted as said, but its miss is kept.
+pub fn Session.stop(edit self) {
+  if @answer is :missed { @record_answer() }
+  @status = :over
+}

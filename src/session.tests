@@ -1,0 +1,79 @@
+import ./helpers { started, wait }
+
+fn answers(session: Session) -> List<Answer> {
+  session.drill.turns.filter(turn => turn.prompt.kind is :repeat(_)).map(turn => turn.answer)
+}
+
+test "the clock stands still before the start and during a pause" {
+  var session = Session.new(Bounds { length: 5m, phrase_count: 1 })
+  wait(edit session, 1m)
+  session.start()
+  wait(edit session, 3s)
+  session.toggle_pause()
+  wait(edit session, 1m)
+  session.toggle_pause()
+  wait(edit session, 1s)
+  expect session.clock == 4s
+}
+
+test "with no keys, the session runs to its last prompt" {
+  var session = started()
+  wait(edit session, 5m)
+  expect session.status == :over and session.clock == 275s
+  expect answers(session) == [:said, :said, :said, :said]
+}
+
+test "a miss counts from the first moment of a repeat to the last, and leaves it on the screen" {
+  var session = started()
+  wait(edit session, each(23s, 31s, 34900ms))
+  session.mark_miss()
+  session.mark_miss()
+  expect session.showing()?.start == 23s
+  wait(edit session, 40s)
+  expect answers(session) == [:missed, :said]
+}
+
+test "nothing can be missed during an introduction or a rest" {
+  var session = started()
+  wait(edit session, each(0s, 7s, 22900ms, 35s))
+  session.mark_miss()
+  wait(edit session, 5m)
+  expect answers(session) == [:said, :said, :said, :said]
+}
+
+test "a suspended program doesn't skip the prompt" {
+  var session = started()
+  wait(edit session, 23s)
+  session.tick(1h)
+  expect session.clock == 23250ms and answers(session) == []
+}
+
+test "finishing waits for the prompt, which can still be missed" {
+  var session = started(9)
+  wait(edit session, 25s)
+  session.finish()
+  wait(edit session, 10s)
+  session.mark_miss()
+  expect session.status == :finishing
+  wait(edit session, 1s)
+  expect session.status == :over and answers(session) == [:missed]
+}
+
+test "finishing during a rest, or for a second time, ends the session at once" {
+  var resting = started(), asked = started()
+  wait(edit resting, 10s)
+  resting.finish()
+  wait(edit asked, 25s)
+  asked.finish()
+  asked.finish()
+  expect resting.status == :over and asked.status == :over and answers(asked) == []
+}
+
+test "stopping in the middle of a prompt keeps its miss" {
+  var session = started()
+  wait(edit session, 25s)
+  session.mark_miss()
+  session.stop()
+  session.stop()
+  expect answers(session) == [:missed]
+}
