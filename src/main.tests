@@ -50,3 +50,20 @@ test "it says so if there's no terminal" with scenarios {
     expect result.exit_code == 1 and result.stderr.contains("can't use the terminal")
   })
 }
+
+test "a session runs to its end with no key but the first" with scenarios {
+  with_files(() => {
+    program = launch("calls.txt --minutes 2")
+    program.type_text(" ")
+    expect program.wait_for_exit(85s) is none
+    expect program.wait_for_exit(5s) == 0
+  })
+}
+
+test "a length that's out of range is refused" with scenarios {
+  with_files(() => {
+    result = run_command("calls.txt --minutes {each(-1, 1, 1441)}")
+    expect result
+      == CommandResult { exit_code: 2, stderr: "drill: --minutes must be 2 to 1440 (see --help)\n" }
+  })
+}

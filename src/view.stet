@@ -1,11 +1,73 @@
 // What the screen shows, and what each key does.
 import extra/term_ui as ui
+import extra/tui { Style }
+import ./clock_text
 import ./deck { Deck }
+import ./poster
+import ./session { Session }
+
+const tick = 100ms
+
+// `last_tick` is what `ui.elapsed` read when the session was last told the time.
+pub data App { session: Session, last_tick: Duration = 0s }
 
 // This runs again after every key or timer, so change the state only inside a handler, such as
 // `if ui.is_pressed(…)` or `if ui.every(…)`.
-pub fn show(phrases: Deck) {
-  ui.label("Phrase drill: {phrases.size.with_noun("phrase", "phrases")}")
-  if ui.is_pressed(:char('q'), help: "quit") { ui.quit() }
-  ui.key_help()
+pub fn show(edit app: App, phrases: Deck) {
+  keep_time(edit app)
+  handle_keys(edit app.session)
+  if app.session.status is :over { return ui.quit() }
+
+  ui.column(height: :fill, padding: (1, 0), () => {
+    status_line(app.session)
+    ui.canvas((edit frame) => poster.of(app.session, phrases).draw(edit frame))
+    ui.key_help()
+  })
+}
+
+fn keep_time(edit app: App) {
+  if ui.every("tick", tick) {
+    now = ui.elapsed()
+    app.session.tick(now - app.last_tick)
+    app.last_tick = now
+  }
+}
+
+fn handle_keys(edit session: Session) {
+  if session.status is :ready {
+    if ui.is_pressed(:char(' '), help: "start") { session.start() }
+    if is_letter_pressed('q', "quit") { session.stop() }
+    return
+  }
+
+  if ui.is_pressed(:char(' '), help: "missed it") { session.mark_miss() }
+  if is_letter_pressed('p', if session.status is :paused { "resume" } else { "pause" }) {
+    session.toggle_pause()
+  }
+
+  if is_letter_pressed('q', if session.status is :finishing { "stop now" } else { "finish" }) {
+    session.finish()
+  }
+}
+
+// Caps Lock is easy to hit from a bike, so a capital does the same.
+fn is_letter_pressed(letter: Char, help: Str) -> Bool {
+  ui.is_pressed(:char(letter), help: help) or ui.is_pressed(:char(letter.upper_ascii()))
+}
+
+fn status_line(session: Session) {
+  bounds = session.drill.bounds
+  notice = Style { color: :yellow, bold: true, reverse: true }
+  ui.row(gap: 1, () => {
+    match session.status {
+      :paused => ui.label(" PAUSED ", style: notice)
+      :finishing => ui.label(" LAST ONE ", style: notice)
+      :ready | :running | :over => ui.label(
+        "{session.drill.cards.size} of {bounds.phrase_count.with_noun("phrase", "phrases")}"
+      )
+    }
+
+    ui.spacer()
+    ui.label("{clock_text.minutes_and_seconds(bounds.length - session.clock)} left")
+  })
 }

@@ -1,0 +1,71 @@
+// These tests run the view with no terminal.
+import ./deck { Phrase }
+import ./planner { Bounds }
+
+// A five-minute session of one phrase, whose first repeat runs from 23s to 35s.
+type Bike { app: App, phrases: Deck, screen: ui.Session }
+
+fn Bike.new(size: (Int, Int) = (80, 24), situation: Str = "Opponent behind") -> Bike {
+  Bike {
+    app: App { session: Session.new(Bounds { length: 5m, phrase_count: 1 }) },
+    phrases: [Phrase { situation, call: "¡Atrás!" }],
+    screen: ui.Session.new(size),
+  }
+}
+
+fn Bike.look(edit self) -> Text {
+  frame =
+    @screen.render((edit provider) => with ui.View = edit provider { show(edit @app, @phrases) })
+  frame.text()
+}
+
+// Types the keys, lets the time pass, and returns the words on the screen.
+fn Bike.ride(edit self, keys: Str, time: Duration = 0s) -> Text {
+  @screen.send_keys(keys)
+  var text = @look()
+  for _ in 0..time / tick {
+    @screen.advance(tick)
+    text = @look()
+  }
+
+  text.words().list().join(" ")
+}
+
+const help = "space missed it p pause q finish"
+
+test "each stage of a phrase has its screen" {
+  var bike = Bike.new()
+  expect bike.ride("", 9s).contains("5:00 left READY")
+  expect bike.ride(" ")
+    == "0 of 1 phrase 5:00 left NEW: SAY IT ALOUD Opponent behind ¡Atrás! {help}"
+  expect bike.ride("", 8s) == "1 of 1 phrase 4:52 left KEEP PEDALING 0:15 {help}"
+  expect bike.ride("", 15s) == "1 of 1 phrase 4:37 left CALL IT Opponent behind 7 {help}"
+  expect bike.ride("", 6900ms) == "1 of 1 phrase 4:31 left CALL IT Opponent behind 1 {help}"
+  expect bike.ride("", 100ms) == "1 of 1 phrase 4:30 left THE CALL Opponent behind ¡Atrás! {help}"
+  expect bike.ride("", 4s) == "1 of 1 phrase 4:26 left {help}"
+  expect bike.ride("", 1s).contains("KEEP PEDALING 0:30")
+}
+
+test "Space marks a miss without hurrying the prompt, and the phrase is back after 15s" {
+  var bike = Bike.new()
+  _ = bike.ride(" ", 25s)
+  expect bike.ride(" ").contains("MISSED Opponent behind 5 ")
+  expect bike.ride("", 5s).contains("MISSED Opponent behind ¡Atrás!")
+  expect bike.ride("", 5s).contains("KEEP PEDALING 0:15")
+  expect bike.ride("", 15s).contains("CALL IT Opponent behind 7 ")
+}
+
+test "p holds the countdown where it is" {
+  var bike = Bike.new(), key = each("p", "P")
+  _ = bike.ride(" ", 25s)
+  expect bike.ride(key, 20s).starts_with("PAUSED 4:35 left CALL IT Opponent behind 5 ")
+  expect bike.ride(key, 1s).contains("4:34 left CALL IT Opponent behind 4 ")
+}
+
+test "q quits once the prompt is over" {
+  var bike = Bike.new()
+  _ = bike.ride(" ", 25s)
+  expect bike.ride("q", 9900ms).starts_with("LAST ONE") and not bike.screen.has_quit()
+  _ = bike.ride("", 100ms)
+  expect bike.screen.has_quit()
+}
