@@ -3,6 +3,7 @@
 import extra/tui { Frame, Run, Style }
 import ./clock_text
 import ./deck { Deck, Phrase }
+import ./large_digits
 import ./pace { Prompt }
 import ./session { Session }
 
@@ -60,16 +61,55 @@ fn wrapped(text: Str, style: Style, columns: Size) -> List<Row> {
   rows
 }
 
-fn Poster.rows(self, columns: Size) -> List<Row> {
-  accent = Style { color: @color, bold: true }
-  wrapped(@heading, accent, columns)
+fn Poster.accent(self) -> Style { Style { color: @color, bold: true } }
+
+// The whole poster in as few rows as possible.
+fn Poster.compact(self, columns: Size) -> List<Row> {
+  wrapped(@heading, @accent(), columns)
     + wrapped(@situation, Style { bold: true }, columns)
-    + wrapped(@call, accent, columns)
-    + wrapped(@countdown, accent, columns)
+    + wrapped(@call, @accent(), columns)
+    + wrapped(@countdown, @accent(), columns)
+}
+
+// The poster with space between its parts, and with large digits. A call of one row takes as many
+// rows as the digits that it replaces, so the situation doesn't jump at the reveal.
+fn Poster.spacious(self, columns: Size) -> List<Row> {
+  var rows = wrapped(@heading, @accent(), columns)
+  for part in [wrapped(@situation, Style { bold: true }, columns), @banner(columns), @digits()] {
+    if not part.is_empty() { rows += [Row()] + part }
+  }
+
+  rows
+}
+
+// The call, on a band of color across the screen.
+fn Poster.banner(self, columns: Size) -> List<Row> {
+  if @call.is_empty() { return [] }
+  style = Style { ..@accent(), reverse: true }
+  margin = List.filled(large_digits.height / 2, Row())
+  (margin + wrapped(@call, style, columns) + margin).map(row => {
+    spare = max(columns - tui.row_width(row), 0)
+    [Run { text: " ".repeat(spare / 2), style }]
+      + row
+      + [Run { text: " ".repeat(spare - spare / 2), style }]
+  })
+}
+
+fn Poster.digits(self) -> List<Row> {
+  if @countdown.is_empty() { return [] }
+  large_digits.rows(@countdown).map(text => [Run { text, style: @accent() }])
+}
+
+fn is_within(rows: [Row], frame_columns: Size, frame_rows: Size) -> Bool {
+  rows.size <= frame_rows and rows.all(row => tui.row_width(row) <= frame_columns)
 }
 
 pub fn Poster.draw(self, edit frame: Frame) {
-  for at, row in @rows(frame.columns) {
-    frame.put_row((frame.columns - tui.row_width(row)) / 2, at, row)
+  var rows = @spacious(frame.columns)
+  if not is_within(rows, frame.columns, frame.rows) { rows = @compact(frame.columns) }
+
+  top = max(frame.rows - rows.size, 0) / 2
+  for at, row in rows {
+    frame.put_row((frame.columns - tui.row_width(row)) / 2, top + at, row)
   }
 }

@@ -5,7 +5,8 @@ import ./planner { Bounds }
 // A five-minute session of one phrase, whose first repeat runs from 23s to 35s.
 type Bike { app: App, phrases: Deck, screen: ui.Session }
 
-fn Bike.new(size: (Int, Int) = (80, 24), situation: Str = "Opponent behind") -> Bike {
+// The usual screen here is too low for large digits, so the countdown can be read as text.
+fn Bike.new(size: (Int, Int) = (80, 8), situation: Str = "Opponent behind") -> Bike {
   Bike {
     app: App { session: Session.new(Bounds { length: 5m, phrase_count: 1 }) },
     phrases: [Phrase { situation, call: "¡Atrás!" }],
@@ -68,4 +69,15 @@ test "q quits once the prompt is over" {
   expect bike.ride("q", 9900ms).starts_with("LAST ONE") and not bike.screen.has_quit()
   _ = bike.ride("", 100ms)
   expect bike.screen.has_quit()
+}
+
+test "a full-size screen has large digits, and the situation stays put at the reveal" {
+  var bike = Bike.new((80, 24))
+  _ = bike.ride(" ", 23s)
+  asked = bike.look().lines().map(line => Text(line.trim()))
+  expect asked[7..16] == ["CALL IT", "", "Opponent behind", "", "██████", "██", "██", "██", "██"]
+
+  _ = bike.ride("", 7s)
+  revealed = bike.look().lines().map(line => Text(line.trim()))
+  expect revealed[7..16] == ["THE CALL", "", "Opponent behind", "", "", "", "¡Atrás!", "", ""]
 }
