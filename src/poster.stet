@@ -104,6 +104,11 @@ fn is_within(rows: [Row], frame_columns: Size, frame_rows: Size) -> Bool {
   rows.size <= frame_rows and rows.all(row => tui.row_width(row) <= frame_columns)
 }
 
+// Whether every word can be drawn in an area of this size.
+pub fn Poster.fits(self, columns: Size, rows: Size) -> Bool {
+  is_within(@compact(columns), columns, rows)
+}
+
 pub fn Poster.draw(self, edit frame: Frame) {
   var rows = @spacious(frame.columns)
   if not is_within(rows, frame.columns, frame.rows) { rows = @compact(frame.columns) }

@@ -14,21 +14,29 @@ pub data App { session: Session, last_tick: Duration = 0s }
 // This runs again after every key or timer, so change the state only inside a handler, such as
 // `if ui.is_pressed(…)` or `if ui.every(…)`.
 pub fn show(edit app: App, phrases: Deck) {
-  keep_time(edit app)
   handle_keys(edit app.session)
   if app.session.status is :over { return ui.quit() }
 
   ui.column(height: :fill, padding: (1, 0), () => {
     status_line(app.session)
-    ui.canvas((edit frame) => poster.of(app.session, phrases).draw(edit frame))
+    ui.with_size((columns, rows) => show_poster(edit app, phrases, columns, rows))
     ui.key_help()
   })
 }
 
-fn keep_time(edit app: App) {
+// The session's clock runs only while the whole poster is on the screen.
+fn show_poster(edit app: App, phrases: Deck, columns: Size, rows: Size) {
+  current = poster.of(app.session, phrases)
+  is_whole = current.fits(columns, rows)
+  if is_whole {
+    ui.canvas((edit frame) => current.draw(edit frame))
+  } else {
+    ui.text("Enlarge the window to go on.", style: Style { color: :yellow, bold: true })
+  }
+
   if ui.every("tick", tick) {
     now = ui.elapsed()
-    app.session.tick(now - app.last_tick)
+    if is_whole { app.session.tick(now - app.last_tick) }
     app.last_tick = now
   }
 }

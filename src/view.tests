@@ -81,3 +81,25 @@ test "a full-size screen has large digits, and the situation stays put at the re
   revealed = bike.look().lines().map(line => Text(line.trim()))
   expect revealed[7..16] == ["THE CALL", "", "Opponent behind", "", "", "", "¡Atrás!", "", ""]
 }
+
+test "the session waits while the window is too small for the prompt" {
+  var bike = Bike.new((40, 6), situation: "An opponent is behind you. ".repeat(6) + "Quick!")
+  expect bike.ride(" ", 30s).contains("5:00 left Enlarge the window to go on.")
+  bike.screen.resize((80, 8))
+  expect bike.ride("", 1s).contains("4:59 left NEW") and bike.look().contains("Quick!")
+}
+
+type Columns = Int where 0 <= it <= 60
+type Rows = Int where 0 <= it <= 20
+
+test "at any size, the clock runs only if the whole phrase is shown" (
+  columns: Columns,
+  rows: Rows,
+  repeats: Rows,
+) {
+  situation = "Behind 後ろ ".repeat(repeats) + "end"
+  var bike = Bike.new((columns, rows), situation)
+  shown = bike.ride(" ", 200ms).replace(" ", "")
+  if bike.app.session.clock > 0s { expect shown.contains("{situation.replace(" ", "")}¡Atrás!") }
+  if columns >= 40 and rows >= 14 { expect bike.app.session.clock == 200ms }
+}
