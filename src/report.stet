@@ -1,0 +1,73 @@
+// The report for the tutor, which puts the phrases that need the most work first.
+import ./clock_text
+import ./deck { Deck, Phrase }
+import ./drill { Drill }
+import ./pace { Answer, Level }
+import ./session { Session }
+
+// How one introduced phrase went. `level` is the one that its next repeat would have.
+data Outcome { phrase: Phrase, answers: List<Answer>, level: Level }
+
+table Group    | title: Str {
+  still_missed | "Still being missed"
+  recovered    | "Missed, then said"
+  never_missed | "Never missed"
+  not_asked    | "Introduced, but not asked"
+}
+
+fn Outcome.misses(self) -> Int { @answers.count(answer => answer is :missed) }
+
+fn Outcome.group(self) -> Group {
+  match @answers.last() {
+    none => :not_asked
+    some(:missed) => :still_missed
+    some(:said) => if @misses() > 0 { :recovered } else { :never_missed }
+  }
+}
+
+fn outcomes(drill: Drill, phrases: Deck) -> List<Outcome> {
+  List.filled_by(drill.cards.size, at => {
+    repeats =
+      drill.turns.filter(turn => turn.prompt.phrase == at and turn.prompt.kind is :repeat(_))
+    Outcome {
+      phrase: phrases[at],
+      answers: repeats.map(turn => turn.answer),
+      level: drill.cards[at].level,
+    }
+  })
+}
+
+pub fn write(session: Session, phrases: Deck, date: Str) -> Text {
+  introduced = outcomes(session.drill, phrases).sorted_by(outcome => -outcome.misses())
+  var text = "Phrase drill, {date}\n" + summary(session, introduced)
+  for group in Group.all {
+    members = introduced.filter(outcome => outcome.group() == group)
+    text += section(group.title, members.map(outcome => describe(outcome)))
+  }
+
+  text + section("Not reached", phrases[introduced.size..].map(phrase => name(phrase)))
+}
+
+fn summary(session: Session, introduced: [Outcome]) -> Text {
+  bounds = session.drill.bounds
+  repeats = introduced.sum(outcome => outcome.answers.size)
+  """
+    Time:     {clock_text.minutes_and_seconds(session.clock)} of {clock_text.minutes_and_seconds(bounds.length)}
+    Phrases:  {introduced.size} of {bounds.phrase_count} introduced
+    Repeats:  {repeats} asked, {introduced.sum(outcome => outcome.misses())} marked as missed
+
+    """
+}
+
+fn section(title: Str, entries: [Text]) -> Text {
+  if entries.is_empty() { "" } else { "\n{title}\n{entries.join("")}" }
+}
+
+fn name(phrase: Phrase) -> Text { "  {phrase.call}  ({phrase.situation})\n" }
+
+fn describe(outcome: Outcome) -> Text {
+  if outcome.answers.is_empty() { return name(outcome.phrase) }
+  marks = outcome.answers.map(answer => if answer is :missed { "✗" } else { "✓" }).join(" ")
+  tally = "missed {outcome.misses()} of {outcome.answers.size}"
+  name(outcome.phrase) + "      {marks}   {tally}, now {outcome.level.answer_time} to answer\n"
+}

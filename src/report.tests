@@ -1,0 +1,60 @@
+import ./helpers { started, wait }
+
+fn deck_of(size: Int) -> Deck {
+  List.filled_by(size, at => Phrase { situation: "situation {at}", call: "call {at}" })
+}
+
+// Marks a miss at each of these seconds, and stops at `end`.
+fn ridden(phrase_count: Size, misses: [Int], end: Duration) -> Session {
+  var session = started(phrase_count)
+  for second in misses {
+    wait(edit session, 1s * second - session.clock)
+    session.mark_miss()
+  }
+
+  wait(edit session, end - session.clock)
+  session.stop()
+  session
+}
+
+test "every phrase is in one group, with its answers in order" {
+  // Phrase 0 is asked at 24s and 60s, 1 at 36s and 2 at 48s. Phrase 3 is introduced at 72s.
+  expected = """
+    Phrase drill, today
+    Time:     1:25 of 5:00
+    Phrases:  4 of 6 introduced
+    Repeats:  4 asked, 2 marked as missed
+
+    Still being missed
+      call 2  (situation 2)
+          ✗   missed 1 of 1, now 7s to answer
+
+    Missed, then said
+      call 0  (situation 0)
+          ✗ ✓   missed 1 of 2, now 6s to answer
+
+    Never missed
+      call 1  (situation 1)
+          ✓   missed 0 of 1, now 6s to answer
+
+    Introduced, but not asked
+      call 3  (situation 3)
+
+    Not reached
+      call 4  (situation 4)
+      call 5  (situation 5)
+
+    """
+  expect write(ridden(6, [25, 49], 85s), deck_of(6), "today") == expected
+}
+
+test "within a group, the phrase with the most misses is first" {
+  // Phrase 0 is asked at 23s, and 1 at 35s and 62s.
+  text = write(ridden(2, [24, 36, 63], 5m), deck_of(2), "today")
+  expect text.lines().last_items(4) == [
+    "  call 1  (situation 1)",
+    "      ✗ ✗ ✓ ✓ ✓   missed 2 of 5, now 4s to answer",
+    "  call 0  (situation 0)",
+    "      ✗ ✓ ✓ ✓   missed 1 of 4, now 4s to answer",
+  ]
+}
