@@ -26,3 +26,12 @@ pub fn Drill.advance(edit self, answer: Answer) {
   @cards = planner.after(@cards, prompt, answer)
   @current = planner.next_prompt(@cards, prompt.end(), @bounds)
 }
+
+// Returns the whole session as it will go if the current prompt gets this answer, and nothing after
+// it is missed.
+pub fn Drill.forecast(self, answer: Answer) -> List<Turn> {
+  var future = copy self
+  if future.current is not none { future.advance(answer) }
+  while future.current is not none { future.advance(:said) }
+  future.turns
+}

@@ -1,6 +1,6 @@
 // A drill as the player meets it: with a clock that can be paused, and keys that act on the prompt
 // that's showing. There are no ports here, so the caller says how much time has passed.
-import ./drill { Drill }
+import ./drill { Drill, Turn }
 import ./pace { Answer, Prompt }
 import ./planner { Bounds }
 
@@ -22,9 +22,14 @@ pub type Session {
   pub readonly clock: Duration = 0s,
   // The answer to the current prompt, which counts as said unless the player marks it.
   pub readonly answer: Answer = :said,
+  // The whole session, as it will go if there are no more misses.
+  pub readonly plan: List<Turn>,
 }
 
-pub fn Session.new(bounds: Bounds) -> Session { Session { drill: Drill.new(bounds) } }
+pub fn Session.new(bounds: Bounds) -> Session {
+  drill = Drill.new(bounds)
+  Session { plan: drill.forecast(:said), drill }
+}
 
 // The prompt that has the screen, or none during a rest.
 pub fn Session.showing(self) -> Prompt? {
@@ -64,7 +69,9 @@ fn Session.record_answer(edit self) {
 
 // Pressing twice is the same as pressing once, since a key that's held repeats.
 pub fn Session.mark_miss(edit self) {
-  if @is_asking() { @answer = :missed }
+  if not @is_asking() or @answer is :missed { return }
+  @answer = :missed
+  @plan = @drill.forecast(:missed)
 }
 
 pub fn Session.toggle_pause(edit self) {

@@ -77,3 +77,17 @@ test "stopping in the middle of a prompt keeps its miss" {
   session.stop()
   expect answers(session) == [:missed]
 }
+
+type Second = Int where 0 <= it < 300
+
+test "the plan after the last miss is what then happens" (misses: List<Second>) {
+  var session = started(each(1, 9))
+  for second in misses.sorted() {
+    wait(edit session, 1s * second - session.clock)
+    session.mark_miss()
+  }
+
+  plan = session.plan
+  wait(edit session, 5m)
+  expect session.status == :over and session.drill.turns == plan
+}

@@ -5,8 +5,12 @@ import ./clock_text
 import ./deck { Deck }
 import ./poster
 import ./session { Session }
+import ./timeline
 
 const tick = 100ms
+
+// With fewer rows than this, the timeline would crowd out the large digits.
+const min_rows_for_timeline = 13
 
 // `last_tick` is what `ui.elapsed` read when the session was last told the time.
 pub data App { session: Session, last_tick: Duration = 0s }
@@ -30,6 +34,9 @@ fn show_poster(edit app: App, phrases: Deck, columns: Size, rows: Size) {
   is_whole = current.fits(columns, rows)
   if is_whole {
     ui.canvas((edit frame) => current.draw(edit frame))
+    if rows >= min_rows_for_timeline and current.fits(columns, rows - timeline.height) {
+      timeline.show(app.session, columns)
+    }
   } else {
     ui.text("Enlarge the window to go on.", style: Style { color: :yellow, bold: true })
   }

@@ -75,11 +75,11 @@ test "a full-size screen has large digits, and the situation stays put at the re
   var bike = Bike.new((80, 24))
   _ = bike.ride(" ", 23s)
   asked = bike.look().lines().map(line => Text(line.trim()))
-  expect asked[7..16] == ["CALL IT", "", "Opponent behind", "", "██████", "██", "██", "██", "██"]
+  expect asked[6..15] == ["CALL IT", "", "Opponent behind", "", "██████", "██", "██", "██", "██"]
 
   _ = bike.ride("", 7s)
   revealed = bike.look().lines().map(line => Text(line.trim()))
-  expect revealed[7..16] == ["THE CALL", "", "Opponent behind", "", "", "", "¡Atrás!", "", ""]
+  expect revealed[6..15] == ["THE CALL", "", "Opponent behind", "", "", "", "¡Atrás!", "", ""]
 }
 
 test "the session waits while the window is too small for the prompt" {
@@ -102,4 +102,13 @@ test "at any size, the clock runs only if the whole phrase is shown" (
   shown = bike.ride(" ", 200ms).replace(" ", "")
   if bike.app.session.clock > 0s { expect shown.contains("{situation.replace(" ", "")}¡Atrás!") }
   if columns >= 40 and rows >= 14 { expect bike.app.session.clock == 200ms }
+}
+
+test "a miss rearranges the timeline at once" {
+  var bike = Bike.new((62, 24))
+
+  // A column is 5s. The repeats are at 23s, 65s, 136s and 266s, and then 23s, 50s, 92s and 163s.
+  expect bike.ride(" ", 25s)
+    .contains("+···•••······••············••························••·····")
+  expect bike.ride(" ").contains("+···•••···!!······••············••··························")
 }
