@@ -12,6 +12,37 @@ pub type Drill {
   // The prompt that's on the screen or is being waited for. It's none once nothing more fits.
   pub readonly current: Prompt?,
 }
+  // **No overlap.** Each prompt starts after all that came before it have ended.
+  claim every later in 0..@turns.size {
+    every earlier in 0..later { @turns[earlier].prompt.end() <= @turns[later].prompt.start }
+  }
+  claim if @current is some(next) {
+    every turn in @turns { turn.prompt.end() <= next.start }
+  }
+
+  // **Nothing is cut off.** Every prompt is inside the session.
+  claim every turn in @turns { is_inside(turn.prompt, @bounds) }
+  claim if @current is some(next) { is_inside(next, @bounds) }
+
+  // **First repeats.** When the drill is over, every phrase that was shown has been asked twice.
+  claim if @current is none {
+    every turn in @turns { times_asked(@turns, turn.prompt.phrase) >= 2 }
+  }
+
+  // The rest are what those depend on.
+  claim every turn in @turns { turn.prompt.phrase < @cards.size }
+  claim every phrase, card in @cards { card.owed == max(2 - times_asked(@turns, phrase), 0) }
+  claim if @current is some(next) {
+    planner.is_candidate(@cards, next, 0s, @bounds) and planner.fits(@cards, next, @bounds.length)
+  }
+
+spec fn is_inside(prompt: Prompt, bounds: Bounds) -> Bool {
+  0s <= prompt.start < prompt.end() <= bounds.length
+}
+
+spec fn times_asked(turns: [Turn], phrase: Int) -> Int {
+  turns.count(turn => turn.prompt.phrase == phrase and turn.prompt.kind is :repeat(_))
+}
 
 pub fn Drill.new(bounds: Bounds) -> Drill {
   Drill { bounds, turns: [], cards: [], current: planner.next_prompt([], 0s, bounds) }

@@ -4,6 +4,7 @@ import ./pace { Answer, Kind, Level, Prompt }
 // Where an introduced phrase stands. A list of cards is in the deck's order, and ends at the first
 // phrase that hasn't been introduced.
 pub data Card { level: Level, last_end: Duration, gap: Duration, owed: Owed }
+  where gap >= level.gap and (owed < first_repeats or level is :first)
 
 pub fn Card.due(self) -> Duration { @last_end + @gap }
 
@@ -14,7 +15,9 @@ pub const first_repeats = 2
 pub type Owed = Int where 0 <= it <= first_repeats
 
 // What a session has to work with.
-pub data Bounds { length: Duration, phrase_count: Size }
+pub data Bounds { length: Length, phrase_count: Size }
+
+pub type Length = Duration where 0s <= it <= 24h
 
 // Returns the cards as they are once this prompt has been answered.
 pub fn after(cards: [Card], prompt: Prompt, answer: Answer) -> List<Card> {
@@ -46,20 +49,39 @@ fn Card.repeated(self, prompt: Prompt, answer: Answer) -> Card {
 
 // Returns the prompt to give when the screen comes free at `now`, or none if the session is over.
 pub fn next_prompt(cards: [Card], now: Duration, bounds: Bounds) -> Prompt? {
+  claim if result is some(prompt) {
+    is_candidate(cards, prompt, now, bounds) and fits(cards, prompt, bounds.length)
+  }
+
+  // The session isn't over while a repeat is owed.
+  claim if result is none and now >= 0s and has_room(cards, now, bounds.length) {
+    every card in cards { card.owed == 0 }
+  }
+
   allowed = candidates(cards, now, bounds).filter(prompt => fits(cards, prompt, bounds.length))
   allowed.min_by(prompt => (prompt.start, rank(prompt), due(cards, prompt)))
 }
 
+// Either the next new phrase, or a repeat at its card's level that isn't early.
+pub spec fn is_candidate(cards: [Card], prompt: Prompt, now: Duration, bounds: Bounds) -> Bool {
+  prompt.start >= now and match prompt.kind {
+    :introduction => prompt.phrase == cards.size < bounds.phrase_count
+    :repeat(level) => prompt.phrase < cards.size
+      and level == cards[prompt.phrase].level
+      and prompt.start >= cards[prompt.phrase].due()
+  }
+}
+
 // A prompt fits if it's over by the end, and leaves room for every repeat that's then owed. Saying
 // the call leads to a longer gap than missing it, so that's the answer to allow for.
-fn fits(cards: [Card], prompt: Prompt, length: Duration) -> Bool {
+pub fn fits(cards: [Card], prompt: Prompt, length: Duration) -> Bool {
   prompt.end() <= length and has_room(after(cards, prompt, :said), prompt.end(), length)
 }
 
 // Whether the owed repeats are sure to be over by `length`, whichever of them are missed. A phrase
 // can be held up only by its own gaps and by owed repeats, so it allows for all of both, and takes
 // each repeat to be as long as one can be.
-fn has_room(cards: [Card], now: Duration, length: Duration) -> Bool {
+pub fn has_room(cards: [Card], now: Duration, length: Duration) -> Bool {
   longest_repeat = Kind.repeat(:first).length()
   owed_time = longest_repeat * cards.sum(card => card.owed)
   cards.all(card => card.owed == 0 or max(now, card.due()) + later_gaps(card) + owed_time <= length)
