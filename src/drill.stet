@@ -1,5 +1,5 @@
 // The run of prompts in one session. There's no clock here: a drill moves a whole prompt at a time.
-import ./pace { Answer, Prompt }
+import ./pace { Answer, Level, Prompt }
 import ./planner { Bounds, Card }
 
 // A prompt that's over. An introduction asks nothing, so its answer is ignored.
@@ -29,7 +29,21 @@ pub type Drill {
     every turn in @turns { times_asked(@turns, turn.prompt.phrase) >= 2 }
   }
 
+  // **Spacing.** A prompt's level and earliest start follow from its phrase's last turn.
+  claim if @current is some(next) {
+    match last_turn(@turns, next.phrase) {
+      none => next.kind is :introduction
+      some(last) => next.kind == :repeat(level_after(last))
+        and next.start >= last.prompt.end() + level_after(last).gap
+    }
+  }
+
   // The rest are what those depend on.
+  claim every phrase, card in @cards {
+    last_turn(@turns, phrase) is some(last)
+      and card.level == level_after(last)
+      and card.last_end == last.prompt.end()
+  }
   claim every turn in @turns { turn.prompt.phrase < @cards.size }
   claim every phrase, card in @cards { card.owed == max(2 - times_asked(@turns, phrase), 0) }
   claim if @current is some(next) {
@@ -44,13 +58,35 @@ spec fn times_asked(turns: [Turn], phrase: Int) -> Int {
   turns.count(turn => turn.prompt.phrase == phrase and turn.prompt.kind is :repeat(_))
 }
 
+spec fn last_turn(turns: [Turn], phrase: Int) -> Turn? {
+  claim if result is some(turn) { turns.has(turn) and turn.prompt.phrase == phrase }
+
+  last = try turns.last()
+  if last.prompt.phrase == phrase { last } else { last_turn(turns[..turns.size - 1], phrase) }
+}
+
+spec fn level_after(turn: Turn) -> Level {
+  match turn.prompt.kind {
+    :introduction => :first
+    :repeat(level) => level.after(turn.answer)
+  }
+}
+
 pub fn Drill.new(bounds: Bounds) -> Drill {
+  claim result.bounds == bounds and result.turns.is_empty()
+  claim if bounds.length >= 2m and bounds.phrase_count > 0 {
+    result.current == some(Prompt { phrase: 0, kind: :introduction, start: 0s })
+  }
+
   Drill { bounds, turns: [], cards: [], current: planner.next_prompt([], 0s, bounds) }
 }
 
 // Records the answer to the current prompt, and chooses the next.
 pub fn Drill.advance(edit self, answer: Answer) {
   require @current is not none
+
+  claim old @current is some(ended) and @turns == old @turns + [Turn { prompt: ended, answer }]
+  claim @bounds == old @bounds
 
   prompt = @current else panic("there's a current prompt")
   @turns.push(Turn { prompt, answer })

@@ -75,6 +75,13 @@ pub type Stage =
   | blank
 
 pub fn Prompt.stage(self, now: Duration) -> Stage {
+  // A repeat shows its situation alone for all of its answering time, and only then the call.
+  claim if @kind is :repeat(level) and 0s <= @start <= now <= 24h {
+    (result is :answering(_)) == (now < @start + level.answer_time)
+      and (result is :revealing) == (@start + level.answer_time <= now < @end() - blank_time)
+      and result is not :studying(_)
+  }
+
   if now < @start { return :resting(@start - now) }
 
   elapsed = now - @start

@@ -25,6 +25,10 @@ pub type Session {
   // The whole session, as it will go if there are no more misses.
   pub readonly plan: List<Turn>,
 }
+  claim if @status is :running | :paused | :finishing { @drill.current is not none }
+  claim if @answer is :missed { @is_asking() }
+  claim 0s <= @clock <= @drill.bounds.length
+  claim if @status is not :over and @drill.current is some(prompt) { @clock < prompt.end() }
 
 pub fn Session.new(bounds: Bounds) -> Session {
   drill = Drill.new(bounds)
@@ -50,25 +54,35 @@ pub fn Session.start(edit self) {
 pub fn Session.tick(edit self, elapsed: Duration) {
   require elapsed >= 0s
 
+  claim @clock <= old @clock + max_step
+
+  // A prompt gives way only when its time is up, and is recorded with the answer that was marked.
+  claim if old @drill.current is some(prompt)
+      and (old @status) is :running | :finishing
+      and @clock >= prompt.end() {
+    @drill.turns == old @drill.turns + [Turn { prompt, answer: old @answer }] and @answer is :said
+  } else {
+    @drill == old @drill and @answer == old @answer and @status == old @status
+  }
+
   if @status is not (:running | :finishing) { return }
   prompt = @drill.current else panic("a running session has a prompt")
   @clock += min(elapsed, max_step)
   if @clock < prompt.end() { return }
 
-  @record_answer()
+  @drill.advance(@answer)
+  @answer = :said
   if @status is :finishing or @drill.current is none {
     @clock = prompt.end()
     @status = :over
   }
 }
 
-fn Session.record_answer(edit self) {
-  @drill.advance(@answer)
-  @answer = :said
-}
-
 // Pressing twice is the same as pressing once, since a key that's held repeats.
 pub fn Session.mark_miss(edit self) {
+  claim @answer == if (old self).is_asking() { :missed } else { old @answer }
+  claim @drill == old @drill and @clock == old @clock
+
   if not @is_asking() or @answer is :missed { return }
   @answer = :missed
   @plan = @drill.forecast(:missed)
@@ -89,6 +103,13 @@ pub fn Session.finish(edit self) {
 
 // Ends the session at once. An unfinished prompt isn't counted as said, but its miss is kept.
 pub fn Session.stop(edit self) {
-  if @answer is :missed { @record_answer() }
+  claim if old @answer is :missed and (old self).showing() is some(prompt) {
+    @drill.turns == old @drill.turns + [Turn { prompt, answer: :missed }]
+  } else {
+    @drill.turns == old @drill.turns
+  }
+
+  if @answer is :missed { @drill.advance(:missed) }
+  @answer = :said
   @status = :over
 }
