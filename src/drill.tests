@@ -78,3 +78,13 @@ test "for a player who misses nothing, the real gaps never shrink, however busy 
     expect gaps.is_sorted()
   }
 }
+
+test "until the last minutes, a missed phrase is back within a minute" (answers: List<Answer>) {
+  turns = play(20m, 30, answers + answers + answers)
+  for at, turn in turns {
+    if turn.answer is :said or turn.prompt.end() > 17m { continue }
+    next = turns[at + 1..].first_where(later => later.prompt.phrase == turn.prompt.phrase)
+      else panic("it never came back")
+    expect next.prompt.kind == :repeat(:first) and next.prompt.start <= turn.prompt.end() + 1m
+  }
+}
