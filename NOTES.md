@@ -13,3 +13,16 @@
 5. A phrase that I get right waits longer and gives me less time, until it's at the last level. It never comes back early.
 6. I don't see the call until my time to answer is up.
 7. My tutor gets every miss that I marked, against the right phrase, however I end the session.
+
+## Other rules
+- The room for first repeats is judged on the safe side, so a phrase that could just have been squeezed into the last two minutes may be left out.
+- A session ends as soon as nothing more fits, which can be minutes early with few phrases. Rests aren't filled with extra repeats, since that would shorten the gaps.
+- Space does nothing during an introduction or a rest. A miss can't be taken back, and doesn't shorten its prompt. It can be marked during a pause.
+- The clock stands still during a pause, while the program is suspended, and while the window is too small for the whole prompt. That time doesn't count toward the session's minutes.
+- During a rest or a pause, q ends the session at once. Pausing cancels an earlier q.
+- Only the player's second q, Ctrl-C or a signal can cut a prompt short. That prompt is left out of the report, unless it was marked as missed.
+- A session that's stopped before anything is recorded leaves no report. Nor does one that's killed outright or loses power, since the report is written at the end.
+- A report is never added to the file of phrases. One that can't be saved is still printed.
+- A bad line stops the program before the session starts, and is named by its number. A phrase can't contain `|`. Runs of spaces become one, and invisible control characters are dropped.
+- The longest session is a day, since the whole of it is planned again at each miss.
+- The exit code is 0 after a session, 1 if the terminal or the report failed, 2 for a bad option or file, and 130 after Ctrl-C.
