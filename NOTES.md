@@ -15,7 +15,7 @@
 7. My tutor gets every miss that I marked, against the right phrase, however I end the session.
 
 ## Other rules
-- The room for first repeats is judged on the safe side, so a phrase that could just have been squeezed into the last two minutes may be left out.
+- The room for first repeats is judged on the safe side, so a phrase that could just have been squeezed into the last three minutes may be left out.
 - A session ends as soon as nothing more fits, which can be minutes early with few phrases. Rests aren't filled with extra repeats, since that would shorten the gaps.
 - Space does nothing during an introduction or a rest. A miss can't be taken back, and doesn't shorten its prompt. It can be marked during a pause.
 - The clock stands still during a pause, while the program is suspended, and while the window is too small for the whole prompt. That time doesn't count toward the session's minutes.

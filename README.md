@@ -33,9 +33,9 @@ A new phrase is shown with its call for 7s. A repeat counts down, and then shows
 | Gap before the repeat, at least | 15s | 30s | 1m | 2m | 4m | 8m |
 | Time to answer | 7s | 6s | 5s | 4s | 3s | 2s |
 
-- A phrase starts at level 1, goes up a level each time it's said, and goes back to level 1 when it's missed. From its second repeat on, a phrase that's said also waits at least as long as it just did.
+- A phrase starts at level 1, goes up a level each time it's said, and goes back to level 1 when it's missed. A phrase that's said also waits at least as long as it just did.
 - Of the repeats that are due, the lowest level goes first, and then the one that has been due longest. If none is due, a new phrase is introduced. Failing that, the player rests.
-- A new phrase is owed its first two repeats. No prompt starts unless it ends in time and leaves each phrase that's then owed a repeat enough room: its own gaps, and 12s for every repeat that's owed to any phrase.
+- A new phrase is owed its first two repeats. No prompt starts unless it ends in time and leaves each phrase that's then owed a repeat enough room: its own gaps, and 12s for every repeat that's owed to any phrase. The gap between its two is taken to be as long as it would be if the first had waited for all the others.
 
 The timeline at the bottom of the screen shows the whole plan, and is rearranged at each miss.
 

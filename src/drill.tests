@@ -70,13 +70,33 @@ test "a player who struggles is given fewer new phrases" {
   expect introductions(play(20m, 30, List.filled(200, Answer.missed))) == 3
 }
 
-test "for a player who misses nothing, the real gaps never shrink, however busy the session is" {
-  turns = play(30m, each(1..40))
+// Each time that a phrase is said, it then really waits at least as long as it just did.
+fn expect_growing_waits(turns: [Turn]) {
   for phrase in 0..introductions(turns) {
-    prompts = turns.map(turn => turn.prompt).filter(prompt => prompt.phrase == phrase)
-    gaps = List.filled_by(prompts.size - 1, at => prompts[at + 1].start - prompts[at].end())
-    expect gaps.is_sorted()
+    own = turns.filter(turn => turn.prompt.phrase == phrase)
+    waits = List.filled_by(own.size - 1, at => own[at + 1].prompt.start - own[at].prompt.end())
+    for at in 1..waits.size {
+      if own[at].answer is :said { expect waits[at] >= waits[at - 1] }
+    }
   }
+}
+
+test "for a player who misses nothing, the real gaps never shrink, however busy the session is" {
+  expect_growing_waits(play(30m, each(1..40)))
+}
+
+test "a first repeat that's held up by two misses isn't followed by a shorter wait" {
+  // Two short prompts of the last level are missed just before phrase 22 is introduced.
+  turns = play(22m, 23, List.filled(116, Answer.said) + [:missed, :missed])
+  own = turns.filter(turn => turn.prompt.phrase == 22)
+  expect own[1].prompt.start - own[0].prompt.end() == 36s
+  expect_growing_waits(turns)
+}
+
+// Misses are sparse here, since a player who misses often never reaches the long gaps.
+test "whatever is missed, a phrase that's said never waits less" (stretches: List<u8>) {
+  answers = stretches.flat_map(said => List.filled(said % 64, Answer.said) + [:missed])
+  expect_growing_waits(play(30m, 30, answers))
 }
 
 test "until the last minutes, a missed phrase is back within a minute" (answers: List<Answer>) {

@@ -12,7 +12,7 @@ fn Entry.end(self) -> Int {
   @start + if @level is some(level) { 7 - level + 4 + 1 } else { 7 + 1 }
 }
 
-data Standing { level: Int, due: Int, owed: Int }
+data Standing { level: Int, last_end: Int, due: Int, owed: Int }
 
 fn standing(history: [Entry], phrase: Int) -> Standing {
   own = history.filter(entry => entry.phrase == phrase)
@@ -20,8 +20,8 @@ fn standing(history: [Entry], phrase: Int) -> Standing {
   last = own[repeats]
   level = if last.level is some(asked_at) and not last.is_missed { min(asked_at + 1, 5) } else { 0 }
   var gap = gaps[level]
-  if repeats >= 2 and not last.is_missed { gap = max(gap, last.start - own[repeats - 1].end()) }
-  Standing { level, due: last.end() + gap, owed: max(2 - repeats, 0) }
+  if repeats >= 1 and not last.is_missed { gap = max(gap, last.start - own[repeats - 1].end()) }
+  Standing { level, last_end: last.end(), due: last.end() + gap, owed: max(2 - repeats, 0) }
 }
 
 fn standings(history: [Entry]) -> List<Standing> {
@@ -31,10 +31,11 @@ fn standings(history: [Entry]) -> List<Standing> {
 fn fits(history: [Entry], entry: Entry, length: Int) -> Bool {
   owing = standings(history + [entry]).filter(phrase => phrase.owed > 0)
   repeat_time = 12 * owing.sum(phrase => phrase.owed)
-  entry.end() <= length
-    and owing.all(
-      phrase => max(entry.end(), phrase.due) + 30 * (phrase.owed - 1) + repeat_time <= length
-    )
+  entry.end() <= length and owing.all(phrase => {
+    earliest = max(entry.end(), phrase.due)
+    longest_wait = earliest - phrase.last_end + repeat_time - 12 * phrase.owed
+    earliest + max(30, longest_wait) * (phrase.owed - 1) + repeat_time <= length
+  })
 }
 
 // Goes forward a second at a time, until something is due and fits.

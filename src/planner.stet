@@ -41,9 +41,9 @@ fn Card.repeated(self, prompt: Prompt, answer: Answer) -> Card {
   owed = max(@owed - 1, 0)
 
   // Other phrases can keep one waiting for longer than its next level's gap. If the player still
-  // knew it, the gap mustn't shrink. An owed repeat keeps the gap that its room was set aside for.
+  // knew it, the gap mustn't shrink.
   waited = prompt.start - @last_end
-  gap = if answer is :said and owed == 0 { max(level.gap, waited) } else { level.gap }
+  gap = if answer is :said { max(level.gap, waited) } else { level.gap }
   Card { level, last_end: prompt.end(), gap, owed }
 }
 
@@ -56,6 +56,12 @@ pub fn next_prompt(cards: [Card], now: Duration, bounds: Bounds) -> Prompt? {
   // The session isn't over while a repeat is owed.
   claim if result is none and now >= 0s and has_room(cards, now, bounds.length) {
     every card in cards { card.owed == 0 }
+  }
+
+  prove if now >= 0s and has_room(cards, now, bounds.length) and first_owed(cards) is some(phrase) {
+    fits(cards, repeat_of(cards, phrase, now), bounds.length)
+  } by {
+    if first_owed(cards) is some(phrase) { first_owed_fits(cards, phrase, now, bounds.length) }
   }
 
   allowed = candidates(cards, now, bounds).filter(prompt => fits(cards, prompt, bounds.length))
@@ -82,14 +88,64 @@ pub fn fits(cards: [Card], prompt: Prompt, length: Duration) -> Bool {
 // can be held up only by its own gaps and by owed repeats, so it allows for all of both, and takes
 // each repeat to be as long as one can be.
 pub fn has_room(cards: [Card], now: Duration, length: Duration) -> Bool {
-  longest_repeat = Kind.repeat(:first).length()
   owed_time = longest_repeat * cards.sum(card => card.owed)
-  cards.all(card => card.owed == 0 or max(now, card.due()) + later_gaps(card) + owed_time <= length)
+  cards.all(card => card.owed == 0 or latest_finish(card, now, owed_time) <= length)
 }
 
-// The longest that a phrase may wait between the repeats that it's owed.
-fn later_gaps(card: Card) -> Duration {
-  if card.owed == first_repeats { Level.second.gap } else { 0s }
+const longest_repeat = Kind.repeat(:first).length()
+
+// When a phrase's owed repeats are over at the latest, if all that's owed takes `owed_time`.
+fn latest_finish(card: Card, now: Duration, owed_time: Duration) -> Duration {
+  without_gaps = max(now, card.due()) + owed_time
+  if card.owed < first_repeats { return without_gaps }
+
+  // However long the first repeat is held up, the gap after it is at least as long.
+  latest_start = without_gaps - longest_repeat * first_repeats
+  without_gaps + max(Level.second.gap, latest_start - card.last_end)
+}
+
+// Of the phrases that are owed a repeat, the one that's due first.
+spec fn first_owed(cards: [Card]) -> Int? {
+  claim match result {
+    none => every card in cards { card.owed == 0 }
+    some(phrase) => is_first_owed(cards, phrase)
+  }
+
+  last = try cards.last()
+  earlier = first_owed(cards[..cards.size - 1])
+  if last.owed == 0 or (earlier is some(phrase) and cards[phrase].due() <= last.due()) {
+    earlier
+  } else {
+    cards.size - 1
+  }
+}
+
+spec fn is_first_owed(cards: [Card], phrase: Int) -> Bool {
+  0 <= phrase < cards.size
+    and cards[phrase].owed > 0
+    and every card in cards { card.owed == 0 or cards[phrase].due() <= card.due() }
+}
+
+// While there's room, the owed repeat that's due first can be given without using up anyone's.
+proof fn first_owed_fits(cards: [Card], phrase: Size, now: Duration, length: Length) {
+  require now >= 0s, has_room(cards, now, length), is_first_owed(cards, phrase)
+
+  claim fits(cards, repeat_of(cards, phrase, now), length)
+
+  prompt = repeat_of(cards, phrase, now)
+  next = after(cards, prompt, :said)
+  owed = cards.sum(card => card.owed)
+  prove owed >= cards[phrase].owed
+  prove next.sum(card => card.owed) == owed - 1
+  prove latest_finish(cards[phrase], now, longest_repeat * owed) <= length
+  prove prompt.end() <= length
+  prove next[phrase].owed == 0
+    or latest_finish(next[phrase], prompt.end(), longest_repeat * (owed - 1)) <= length
+  prove every other in 0..cards.size {
+    other == phrase
+      or cards[other].owed == 0
+      or latest_finish(cards[other], prompt.end(), longest_repeat * (owed - 1)) <= length
+  }
 }
 
 // Each phrase that could be next, at the earliest time that it could start.
