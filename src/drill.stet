@@ -38,11 +38,21 @@ pub type Drill {
     }
   }
 
+  // **Real waits.** A phrase that was said waits at least as long as it did last time. One that was
+  // missed waits for the shortest gap or for the prompt before it, and no longer.
+  claim if @current is some(next) and last_turn(@turns, next.phrase) is some(last) {
+    match last.answer {
+      :said => next.start - last.prompt.end() >= last_wait(@turns, next.phrase)
+      :missed => next.start == max(last.prompt.end() + 15s, @turns[@turns.size - 1].prompt.end())
+    }
+  }
+
   // The rest are what those depend on.
   claim every phrase, card in @cards {
     last_turn(@turns, phrase) is some(last)
       and card.level == level_after(last)
       and card.last_end == last.prompt.end()
+      and if last.answer is :said { card.gap >= last_wait(@turns, phrase) } else { card.gap == 15s }
   }
   claim every turn in @turns { turn.prompt.phrase < @cards.size }
   claim every phrase, card in @cards { card.owed == max(2 - times_asked(@turns, phrase), 0) }
@@ -63,6 +73,14 @@ spec fn last_turn(turns: [Turn], phrase: Int) -> Turn? {
 
   last = try turns.last()
   if last.prompt.phrase == phrase { last } else { last_turn(turns[..turns.size - 1], phrase) }
+}
+
+// The time between a phrase's last two prompts, or 0s if it hasn't had two.
+spec fn last_wait(turns: [Turn], phrase: Int) -> Duration {
+  last = turns.last() else return 0s
+  earlier = turns[..turns.size - 1]
+  if last.prompt.phrase != phrase { return last_wait(earlier, phrase) }
+  if last_turn(earlier, phrase) is some(turn) { last.prompt.start - turn.prompt.end() } else { 0s }
 }
 
 spec fn level_after(turn: Turn) -> Level {

@@ -53,6 +53,11 @@ pub fn next_prompt(cards: [Card], now: Duration, bounds: Bounds) -> Prompt? {
     is_candidate(cards, prompt, now, bounds) and fits(cards, prompt, bounds.length)
   }
 
+  // A repeat starts as soon as it's due and the screen is free.
+  claim if result is some(prompt) and prompt.kind is :repeat(_) {
+    prompt.start == max(now, cards[prompt.phrase].due())
+  }
+
   // The session isn't over while a repeat is owed.
   claim if result is none and now >= 0s and has_room(cards, now, bounds.length) {
     every card in cards { card.owed == 0 }
