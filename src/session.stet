@@ -29,6 +29,13 @@ pub type Session {
   claim if @answer is :missed { @is_asking() }
   claim 0s <= @clock <= @drill.bounds.length
   claim if @status is not :over and @drill.current is some(prompt) { @clock < prompt.end() }
+  claim if @status is :ready { @clock == 0s }
+
+  // **All of its time.** Only passing time moves the clock, and a prompt appears with none used up.
+  claim every method except [tick] { @clock == old @clock }
+  claim every method {
+    if @showing() is some(prompt) and (old self).showing() != prompt { @clock == prompt.start }
+  }
 
 pub fn Session.new(bounds: Bounds) -> Session {
   drill = Drill.new(bounds)
@@ -54,7 +61,16 @@ pub fn Session.start(edit self) {
 pub fn Session.tick(edit self, elapsed: Duration) {
   require elapsed >= 0s
 
-  claim @clock <= old @clock + max_step
+  // The clock never runs backward or ahead of the time that passed, and stands still in a pause.
+  claim old @clock <= @clock <= old @clock + min(elapsed, 250ms)
+  claim if (old @status) is :ready | :paused | :over { self == old self }
+
+  // It falls behind only after a long delay, or where a prompt starts or ends.
+  claim if old @drill.current is some(prompt) and (old @status) is :running | :finishing {
+    @clock == old @clock + min(elapsed, 250ms)
+      or old @clock < @clock == prompt.start
+      or @clock == prompt.end()
+  }
 
   // A prompt gives way only when its time is up, and is recorded with the answer that was marked.
   claim if old @drill.current is some(prompt)
@@ -67,15 +83,15 @@ pub fn Session.tick(edit self, elapsed: Duration) {
 
   if @status is not (:running | :finishing) { return }
   prompt = @drill.current else panic("a running session has a prompt")
-  @clock += min(elapsed, max_step)
+
+  // The clock stops at the prompt's edges, since a prompt isn't drawn until after this call.
+  edge = if @clock < prompt.start { prompt.start } else { prompt.end() }
+  @clock = min(@clock + min(elapsed, max_step), edge)
   if @clock < prompt.end() { return }
 
   @drill.advance(@answer)
   @answer = :said
-  if @status is :finishing or @drill.current is none {
-    @clock = prompt.end()
-    @status = :over
-  }
+  if @status is :finishing or @drill.current is none { @status = :over }
 }
 
 // Pressing twice is the same as pressing once, since a key that's held repeats.

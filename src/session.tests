@@ -91,3 +91,12 @@ test "the plan after the last miss is what then happens" (misses: List<Second>) 
   wait(edit session, 5m)
   expect session.status == :over and session.drill.turns == plan
 }
+
+// Phrase 0 is introduced at 0s. With one phrase a rest comes next, and with two another prompt.
+test "time from before a prompt appeared isn't counted against it" {
+  (phrase_count, start) = each((1, 23s), (2, 8s))
+  var session = started(phrase_count)
+  wait(edit session, start - 100ms)
+  session.tick(240ms)
+  expect session.showing()?.start == start and session.clock == start
+}
