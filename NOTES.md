@@ -4,6 +4,7 @@
 - **How many are a phrase's "first repeats"?** The spec doesn't say. They are two.
 - **Who gets the last minutes, a missed phrase or a new phrase's first repeats?** The first repeats do, since they were the condition for introducing it. So a phrase that's missed near the end may not come back. The report then lists it as still being missed.
 - **Should one session carry on from the last?** The spec speaks of one session, so each starts afresh from the top of the file. The tutor chooses what's practiced by reordering the file.
+- **May q cut off a prompt that's paused?** The spec says that prompts are never cut off. I take that to bind the program and not the player, so it may: a player who has paused has often left the bike. Otherwise it would have to start the clock again.
 
 ## Rules that must always hold
 1. I'm never shown two prompts at once.
@@ -21,7 +22,7 @@
 - The clock stands still during a pause, while the program is suspended, and while the window is too small for the whole prompt. That time doesn't count toward the session's minutes.
 - The clock moves in beats of a tenth of a second, and a prompt's time starts at the beat that first draws it. So a session can take a tenth of a second longer for each prompt and rest. The beat in which the clock starts or goes on again counts in full, and after a suspension that's a quarter of a second.
 - During a rest or a pause, q ends the session at once. Pausing cancels an earlier q.
-- Only the player's second q, Ctrl-C or a signal can cut a prompt short. That prompt is left out of the report, unless it was marked as missed.
+- Only the player's second q, a q during a pause, Ctrl-C, a signal or a closed terminal can cut a prompt short. That prompt is left out of the report, unless it was marked as missed.
 - A session that's stopped before anything is recorded leaves no report. Nor does one that's killed outright or loses power, since the report is written at the end.
 - A report is never added to the file of phrases. One that can't be saved is still printed.
 - A bad line stops the program before the session starts, and is named by its number. A phrase can't contain `|`. Runs of spaces become one, and invisible control characters are dropped.

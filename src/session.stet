@@ -37,6 +37,31 @@ pub type Session {
     if @showing() is some(prompt) and (old self).showing() != prompt { @clock == prompt.start }
   }
 
+  // **Never cut short.** Only `finish` and `stop` can take a prompt away before its time is up.
+  claim every method except [finish, stop] {
+    if (old self).showing() is some(prompt) and @clock < prompt.end() { @showing() == prompt }
+  }
+
+  // Nor does anything else end a session that has more to give, unless the player has asked.
+  claim every method except [finish, stop] {
+    if @status is :finishing | :over and @drill.current is not none {
+      (old @status) is :finishing | :over
+    }
+  }
+
+  // **Misses.** A marked miss stays with its prompt until the two are recorded together. What's
+  // recorded never changes, and only `mark_miss` makes a miss.
+  claim every method {
+    if @drill == old @drill {
+      @answer is :missed or (old @answer) is :said
+    } else {
+      old @drill.current is some(prompt)
+        and @drill.turns == old @drill.turns + [Turn { prompt, answer: old @answer }]
+        and @answer is :said
+    }
+  }
+  claim every method except [mark_miss] { @answer is :said or (old @answer) is :missed }
+
 pub fn Session.new(bounds: Bounds) -> Session {
   drill = Drill.new(bounds)
   Session { plan: drill.forecast(:said), drill }
@@ -44,6 +69,15 @@ pub fn Session.new(bounds: Bounds) -> Session {
 
 // The prompt that has the screen, or none during a rest.
 pub fn Session.showing(self) -> Prompt? {
+  claim result
+    == if @drill.current is some(prompt)
+        and @status is :running | :paused | :finishing
+        and prompt.start <= @clock < prompt.end() {
+          some(prompt)
+        } else {
+          none
+        }
+
   if @status is :ready | :over { return none }
   prompt = try @drill.current
   if prompt.start <= @clock { prompt } else { none }
@@ -105,6 +139,9 @@ pub fn Session.mark_miss(edit self) {
 }
 
 pub fn Session.toggle_pause(edit self) {
+  claim (@status is :paused) == ((old @status) is :running | :finishing)
+  claim if (old @status) is :paused { @status is :running }
+
   match @status {
     :running | :finishing => @status = :paused
     :paused => @status = :running
@@ -114,11 +151,18 @@ pub fn Session.toggle_pause(edit self) {
 
 // Ends the session once the prompt that's running is over. Asking again ends it at once.
 pub fn Session.finish(edit self) {
+  claim if (old @status) is :running and (old self).showing() is not none {
+    @status is :finishing and @drill == old @drill
+  } else {
+    @status is :over
+  }
+
   if @status is :running and @showing() is not none { @status = :finishing } else { @stop() }
 }
 
 // Ends the session at once. An unfinished prompt isn't counted as said, but its miss is kept.
 pub fn Session.stop(edit self) {
+  claim @status is :over
   claim if old @answer is :missed and (old self).showing() is some(prompt) {
     @drill.turns == old @drill.turns + [Turn { prompt, answer: :missed }]
   } else {

@@ -49,6 +49,12 @@ fn show_poster(edit app: App, phrases: Deck, columns: Size, rows: Size) {
 }
 
 fn handle_keys(edit session: Session) {
+  // The only key that can cut a prompt short is a q that comes after another, or during a pause.
+  claim if (old session).showing() is some(prompt) and session.showing() != prompt {
+    is_letter_pressed('q', _) returned true
+      and ((old session.status) is :finishing | :paused or is_letter_pressed('p', _) returned true)
+  }
+
   if session.status is :ready {
     if ui.is_pressed(:char(' '), help: "start") { session.start() }
     if is_letter_pressed('q', "quit") { session.stop() }

@@ -71,6 +71,30 @@ test "q quits once the prompt is over" {
   expect bike.screen.has_quit()
 }
 
+test "p takes back a q, and the session then goes on past the prompt" {
+  var bike = Bike.new()
+  _ = bike.ride(" ", 25s)
+  expect bike.ride("qp", 20s).starts_with("PAUSED 4:35 left CALL IT Opponent behind 5 ")
+  expect bike.ride("p", 10s).contains("KEEP PEDALING 0:30") and not bike.screen.has_quit()
+}
+
+test "of any four keys, only a q after a q or in a pause cuts a prompt short" {
+  // `in_effect` is the p or the q that hasn't been taken back.
+  var bike = Bike.new(), in_effect = ""
+  _ = bike.ride(" ", each(1s, 23s))
+  for _ in 0..4 {
+    key = each(" ", "p", "q")
+    is_shown = bike.ride(key).contains("Opponent behind")
+    is_stopped = key == "q" and not in_effect.is_empty()
+    expect bike.screen.has_quit() == is_stopped
+    if is_stopped { return }
+    expect is_shown
+    if key != " " {
+      in_effect = if key == in_effect { "" } else { key }
+    }
+  }
+}
+
 test "a full-size screen has large digits, and the situation stays put at the reveal" {
   var bike = Bike.new((80, 24))
   _ = bike.ride(" ", 23s)
