@@ -1,6 +1,10 @@
 // Times as a countdown shows them. They're rounded up, so that zero means the time has gone.
 
-pub fn seconds(time: Duration) -> Int { time.round_up(1s).seconds() }
+pub fn seconds(time: Duration) -> Int {
+  claim if 0s <= time <= 24h { 1s * (result - 1) < time <= 1s * result }
+
+  time.round_up(1s).seconds()
+}
 
 pub fn minutes_and_seconds(time: Duration) -> Text {
   total = seconds(time)

@@ -58,6 +58,9 @@ pub type Kind = introduction | repeat(Level)
 pub data Prompt { phrase: Size, kind: Kind, start: Duration }
 
 pub fn Kind.length(self) -> Duration {
+  // A prompt is long enough for all that it has to show, and the blank after that.
+  claim result == if self is :repeat(level) { level.answer_time + 5s } else { 8s }
+
   match self {
     :introduction => study_time + blank_time
     :repeat(level) => level.answer_time + reveal_time + blank_time

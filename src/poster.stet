@@ -4,7 +4,7 @@ import extra/tui { Frame, Run, Style }
 import ./clock_text
 import ./deck { Deck, Phrase }
 import ./large_digits
-import ./pace { Prompt }
+import ./pace { Kind, Prompt }
 import ./session { Session }
 
 pub data Poster {
@@ -16,6 +16,20 @@ pub data Poster {
 }
 
 pub fn of(session: Session, phrases: Deck) -> Poster {
+  // The words are those of the prompt that a miss would be booked against.
+  claim if session.showing() is some(prompt) {
+    phrases.get(prompt.phrase) is some(phrase)
+      and shows(result, phrase, prompt.kind, session.clock - prompt.start)
+  }
+
+  // A rest gives nothing away of the prompt that's next.
+  claim if session.showing() is none and session.status is :running | :paused | :finishing {
+    result.situation == "" and result.call == ""
+  }
+
+  // The player is told of a miss just when one is marked.
+  claim (result.heading == "MISSED") == (session.answer is :missed)
+
   if session.status is :ready {
     return Poster {
       heading: "READY",
@@ -29,6 +43,18 @@ pub fn of(session: Session, phrases: Deck) -> Poster {
   var poster = for_prompt(prompt, phrases[prompt.phrase], session.clock)
   if session.answer is :missed { (poster.heading, poster.color) = ("MISSED", :red) }
   poster
+}
+
+// What a poster has to say when its prompt has been showing for `used`.
+spec fn shows(poster: Poster, phrase: Phrase, kind: Kind, used: Duration) -> Bool {
+  words = (poster.situation, poster.call, poster.countdown)
+  match kind {
+    :introduction if used < 7s => words == (phrase.situation, phrase.call, "")
+    :repeat(level) if used < level.answer_time =>
+      words == (phrase.situation, "", "{clock_text.seconds(level.answer_time - used)}")
+    :repeat(level) if used < level.answer_time + 4s => words == (phrase.situation, phrase.call, "")
+    else => words == ("", "", "")
+  }
 }
 
 fn for_prompt(prompt: Prompt, phrase: Phrase, now: Duration) -> Poster {

@@ -3,7 +3,7 @@ import extra/term_ui as ui
 import extra/tui { Style }
 import ./clock_text
 import ./deck { Deck }
-import ./poster
+import ./poster { Poster }
 import ./session { Session }
 import ./timeline
 
@@ -30,6 +30,24 @@ pub fn show(edit app: App, phrases: Deck) {
 
 // The session's clock runs only while the whole poster is on the screen.
 fn show_poster(edit app: App, phrases: Deck, columns: Size, rows: Size) {
+  // Time never passes for a prompt that doesn't fit, whatever its kind or stage.
+  claim if not poster.of(old app.session, phrases).fits(columns, rows) {
+    app.session == old app.session
+  }
+
+  // What's drawn is the session's own poster, and only if it fits.
+  claim before Poster.draw(drawn, _) {
+    drawn == poster.of(old app.session, phrases) and drawn.fits(columns, rows)
+  }
+
+  // The session is told of no more time than has passed since the last beat, and of none twice.
+  claim before Session.tick(_, elapsed) {
+    last ui.elapsed returned now and elapsed == now - old app.last_tick
+  }
+
+  claim Session.tick.calls.size <= 1
+  claim after ui.every(_, _) returned true { last ui.elapsed returned now and app.last_tick == now }
+
   current = poster.of(app.session, phrases)
   is_whole = current.fits(columns, rows)
   if is_whole {
