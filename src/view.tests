@@ -1,5 +1,7 @@
 // These tests run the view with no terminal.
 import ./deck { Phrase }
+import ./helpers { wait }
+import ./large_digits
 import ./planner { Bounds }
 
 // A five-minute session of one phrase, whose first repeat runs from 23s to 35s.
@@ -126,6 +128,69 @@ test "at any size, the clock runs only if the whole phrase is shown" (
   shown = bike.ride(" ", 200ms).replace(" ", "")
   if bike.app.session.clock > 0s { expect shown.contains("{situation.replace(" ", "")}¡Atrás!") }
   if columns >= 40 and rows >= 14 { expect bike.app.session.clock == 200ms }
+}
+
+test "a repeat waits while the window is too small for it, whatever was pressed" {
+  var bike = Bike.new(situation: "An opponent is behind you. ".repeat(6) + "Quick!")
+  time = each(25s, 31s)
+  _ = bike.ride(" ", time)
+  bike.screen.resize((40, 6))
+  expect bike.ride(each("", " ", "q"), 20s).contains("Enlarge the window to go on.")
+  bike.screen.resize((80, 8))
+  expect bike.ride("", 100ms).contains("Quick!") and bike.app.session.clock == time + 100ms
+}
+
+fn without_spaces(text: Str) -> Text { text.words().list().join("") }
+
+// Whether this is on the screen in large digits, with every cell in its place.
+fn has_large(screen: Str, countdown: Str) -> Bool {
+  drawn = screen.lines().filter(line => line.contains("█"))
+  wanted = large_digits.rows(countdown)
+  any margin in 0..80 {
+    drawn.map(line => Text(line)) == wanted.map(row => " ".repeat(margin) + row.trim_end())
+  }
+}
+
+type Words = Int where 0 <= it <= 12
+
+test "at any size, a repeat's time passes only if all of its text is shown" (
+  columns: Columns,
+  rows: Rows,
+  situation_words: Words,
+  call_words: Words,
+) {
+  situation = "Behind 後ろ ".repeat(situation_words) + "you"
+  call = "¡Atrás! ".repeat(call_words) + "¡Ya!"
+  for time in [25s, 31s] {
+    var bike = Bike.new((columns, rows))
+    bike.phrases = [Phrase { situation, call }]
+    _ = bike.ride(" ")
+    wait(edit bike.app.session, time)
+    shown = without_spaces(bike.ride("", 200ms))
+    if columns >= 40 and rows >= 14 { expect bike.app.session.clock == time + 200ms }
+    if bike.app.session.clock == time { continue }
+
+    if time == 31s {
+      expect shown.contains(without_spaces(situation + call))
+    } else {
+      expect shown.contains(without_spaces(situation)) and not shown.contains("¡")
+      expect shown.contains("you5") or has_large(bike.look(), "5")
+    }
+  }
+}
+
+test "the large digits count down a rest and a repeat, second by second" {
+  var bike = Bike.new((80, 24))
+  _ = bike.ride(" ", 8s)
+  for left in reverse 1..=15 {
+    expect has_large(bike.look(), "0:{left.zero_pad(2)}")
+    _ = bike.ride("", 1s)
+  }
+
+  for left in reverse 1..=7 {
+    expect has_large(bike.look(), "{left}")
+    _ = bike.ride("", 1s)
+  }
 }
 
 test "a miss rearranges the timeline at once" {
