@@ -4,6 +4,7 @@ import extra/tui
 import server/scenarios {
   CommandResult, HostProcess, becomes_true, read_file, run_command, start_command, write_file,
 }
+import ./player { Note, Player }
 
 const calls = "Opponent behind | ¡Atrás!\nNobody near | ¡Solo!\n"
 
@@ -142,4 +143,115 @@ test "the report is never added to the phrases" with scenarios {
       stderr: "drill: the report can't go in the file of phrases\n",
     }
   })
+}
+
+type Action = miss | pause | miss_in_pause | take_back_q | shrink_window
+type Ending = runs_out | q | q_twice | q_in_pause | ctrl_c | terminated | hung_up | input_closed
+type HalfSeconds = Int where 1 <= it <= 48
+type Steps = List<(HalfSeconds, Action)> where it.size <= 16
+
+fn act(edit rider: Player, action: Action) {
+  match action {
+    :miss => rider.press(" ")
+    :pause | :miss_in_pause | :take_back_q => {
+      rider.press(if action is :take_back_q { "qp" } else { "p" })
+      rider.watch(3s)
+      rider.press(if action is :miss_in_pause { " p" } else { "p" })
+    }
+    :shrink_window => {
+      rider.resize(4)
+      rider.watch(13s)
+      rider.resize(player.usual_rows)
+    }
+  }
+
+  rider.watch(500ms)
+}
+
+// `last_keys` arrive together with any keys that end the session.
+fn end_ride(edit rider: Player, last_keys: Str, ending: Ending) {
+  if not rider.is_riding() { return }
+  rider.press(
+    last_keys + match ending {
+      :q => "q"
+      :q_twice => "qq"
+      :q_in_pause => "pq"
+      :ctrl_c => "\x03"
+      :runs_out | :terminated | :hung_up | :input_closed => ""
+    }
+  )
+
+  if ending is :runs_out | :q {
+    return rider.watch(if ending is :q { 13s } else { 3m })
+  }
+
+  _ = tasks.sleep(10ms)
+  if ending is :terminated { rider.program.signal(:term) }
+  if ending is :hung_up { rider.program.signal(:hup) }
+  if ending is :input_closed { rider.program.close_input() }
+  rider.leave()
+}
+
+// The title that a phrase should be listed under, and its entry there.
+fn expected_entry(notes: [Note], phrase: Int) -> (Str, Text) {
+  name = "  Call-{phrase}  (Situation-{phrase})\n"
+  if not notes.any(note => note.phrase == phrase) { return ("Not reached", name) }
+  asked = notes.filter(note => note.phrase == phrase and note.is_repeat)
+  if asked.is_empty() { return ("Introduced, but not asked", name) }
+
+  marks = asked.map(note => if note.is_missed { "✗" } else { "✓" }).join(" ")
+  misses = asked.count(note => note.is_missed)
+  said_since = asked.size - 1 - (asked.find_last_where(note => note.is_missed) else -1)
+  tally = "missed {misses} of {asked.size}, now {max(7 - said_since, 2)}s to answer"
+  title = match (misses, said_since) {
+    (0, _) => "Never missed"
+    (_, 0) => "Still being missed"
+    else => "Missed, then said"
+  }
+
+  (title, "{name}      {marks}   {tally}\n")
+}
+
+fn expect_report_of(notes: [Note]) {
+  saved = read_file("drill-reports.txt") else ""
+  expect saved.is_empty() == notes.is_empty()
+  if notes.is_empty() { return }
+
+  asked = notes.count(note => note.is_repeat)
+  misses = notes.count(note => note.is_missed)
+  expect saved.contains("Repeats:  {asked} asked, {misses} marked as missed\n")
+  for phrase in 0..player.phrase_count {
+    (title, entry) = expected_entry(notes, phrase)
+    section = saved.split_text("\n\n").first_where(part => part.starts_with(title)) else ""
+    expect "{section}\n".contains(entry) and saved.count("Call-{phrase}") == 1
+  }
+}
+
+// Rides a session of three minutes, and compares the report with the player's own notes.
+fn ride(steps: [(HalfSeconds, Action)], last_keys: Str, ending: Ending) {
+  with_files(() => {
+    write_file("ride.txt", player.phrase_file())
+    var rider = Player.new(start_command("ride.txt --minutes 3", has_terminal: true))
+    for (half_seconds, action) in steps {
+      rider.watch(500ms * half_seconds)
+      act(edit rider, action)
+    }
+
+    end_ride(edit rider, last_keys, ending)
+    expect rider.program.wait_for_exit(1s) is not none
+    expect_report_of(rider.notes)
+  })
+}
+
+test "the report has what the player saw and marked, however the ride goes" (
+  steps: Steps,
+  ends_with_miss: Bool,
+  ending: Ending,
+) with scenarios {
+  ride(steps, if ends_with_miss { " " } else { "" }, ending)
+}
+
+// Phrase 0 is missed, 1 is said, and the ride ends during the first repeat of 2.
+test "each ending reports the last prompt by the same rule" with scenarios {
+  ride([(48, :miss), (48, :take_back_q)], each("", " "), each(Ending.all))
 }

@@ -1,0 +1,113 @@
+// A player for the tests of the whole program. They know only what the terminal shows and which
+// keys they pressed, and keep their own notes of what the tutor should be told.
+import tasks
+import extra/tui
+import server/scenarios { HostProcess }
+
+pub const phrase_count = 5
+
+pub fn phrase_file() -> Text {
+  List.filled_by(phrase_count, at => "Situation-{at} | Call-{at}\n").join("")
+}
+
+// What the player noticed of one prompt. `countdown` is the last number that it showed.
+pub data Note {
+  phrase: Int,
+  is_repeat: Bool,
+  is_missed: Bool = false,
+  countdown: Int? = none,
+  is_blank: Bool = false,
+}
+
+pub type Player {
+  pub readonly program: HostProcess,
+  pub readonly notes: List<Note> = [],
+  showing: Note? = none,
+  pane: tui.Pane,
+  bytes_seen: Size = 0,
+}
+
+// The window is too low for large digits, so the countdown can be read as text.
+const columns = 40
+pub const usual_rows = 8
+
+// Starts the session of a program that has just been launched. From then on the player looks and
+// types halfway between two of its beats, so that no key is in a race with the clock.
+pub fn Player.new(program: HostProcess) -> Player {
+  var player = Player { program, pane: tui.Pane.new(80, 24, 0) }
+  _ = tasks.sleep(50ms)
+  player.resize(usual_rows)
+  program.type_text(" ")
+  player.watch(500ms)
+  player
+}
+
+pub fn Player.is_riding(self) -> Bool { @program.exit_code() is none }
+
+pub fn Player.resize(edit self, rows: tui.Dimension) {
+  @program.resize(columns, rows)
+  @pane.resize(columns, rows)
+}
+
+// Types the keys together. A Space is meant for the phrase that the player last saw.
+pub fn Player.press(edit self, keys: Str) {
+  if not @is_riding() { return }
+  if keys.contains(" ") and edit @showing is some(note) { note.is_missed = note.is_repeat }
+  @program.type_text(keys)
+}
+
+// Looks at the screen twice a second, until the time is up or the program has ended by itself.
+pub fn Player.watch(edit self, time: Duration) {
+  for _ in 0..time / 500ms {
+    _ = tasks.sleep(500ms)
+    if not @is_riding() { return @note_end() }
+    output = @program.terminal_output()
+    _ = @pane.push(output.bytes[@bytes_seen..])
+    @bytes_seen = output.size
+    @read(@pane.frame(0).text())
+  }
+}
+
+// The player has just stopped the program. An unfinished prompt counts only if it was missed.
+pub fn Player.leave(edit self) {
+  if @showing.take() is some(note) and note.is_missed { @notes.push(note) }
+}
+
+// A prompt that goes by itself has to have got as far as its blank.
+fn Player.note_end(edit self) {
+  note = @showing.take() else return
+  expect note.is_blank
+  @notes.push(note)
+}
+
+fn number_after(screen: Str, prefix: Str) -> Int? {
+  numbers = screen.lines().filter_map(line => try (try line.trim().strip_prefix(prefix)).to_int())
+  expect numbers.size <= 1
+  numbers.first()
+}
+
+fn Player.read(edit self, screen: Str) {
+  if screen.contains("Enlarge") { return }
+  call = number_after(screen, "Call-")
+  countdown = number_after(screen, "")
+  phrase = number_after(screen, "Situation-") else {
+    expect call is none
+    if screen.contains("KEEP PEDALING") { @note_end() }
+    if edit @showing is some(note) { note.is_blank = true }
+    return
+  }
+
+  if @showing?.is_blank == true { @note_end() }
+  var note = @showing else Note { phrase, is_repeat: @notes.any(other => other.phrase == phrase) }
+  expect phrase == note.phrase and screen.contains("MISSED") == note.is_missed
+
+  // A repeat's call is shown only in place of a countdown that has run out.
+  if countdown is not none {
+    expect note.is_repeat and call is none
+    note.countdown = countdown
+  } else {
+    expect call == phrase and (note.countdown == 1) == note.is_repeat
+  }
+
+  @showing = note
+}
