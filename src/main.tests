@@ -136,6 +136,18 @@ test "a report that can't be saved is still printed" with scenarios {
   })
 }
 
+test "a report that can't be printed is still saved" with scenarios {
+  with_files(() => {
+    program = launch_and_miss("calls.txt")
+    program.close_output()
+    program.type_text("qq")
+
+    // The simulation closes the output as a pipe, hence this code. A real terminal hangs up.
+    expect program.wait_for_exit(1s) == 141 and program.stderr().contains("can't print the report")
+    expect read_file("drill-reports.txt") is some(saved) and saved.contains(first_miss)
+  })
+}
+
 test "the report is never added to the phrases" with scenarios {
   with_files(() => {
     expect run_command("calls.txt --report ./calls.txt") == CommandResult {

@@ -1,7 +1,7 @@
 // The report for the tutor, which puts the phrases that need the most work first.
 import ./clock_text
 import ./deck { Deck, Phrase }
-import ./drill { Drill }
+import ./drill { Drill, Turn }
 import ./pace { Answer, Level }
 import ./session { Session }
 
@@ -26,6 +26,13 @@ fn Outcome.group(self) -> Group {
 }
 
 fn outcomes(drill: Drill, phrases: Deck) -> List<Outcome> {
+  // Every phrase that was shown is listed, with as many misses as were recorded against it.
+  claim every turn in drill.turns { turn.prompt.phrase < result.size }
+  claim every at, outcome in result {
+    outcome.phrase == phrases.get(at)
+      and outcome.misses() == drill.turns.count(turn => is_miss_of(turn, at))
+  }
+
   List.filled_by(drill.cards.size, at => {
     repeats =
       drill.turns.filter(turn => turn.prompt.phrase == at and turn.prompt.kind is :repeat(_))
@@ -37,7 +44,14 @@ fn outcomes(drill: Drill, phrases: Deck) -> List<Outcome> {
   })
 }
 
+spec fn is_miss_of(turn: Turn, phrase: Int) -> Bool {
+  turn.prompt.phrase == phrase and turn.prompt.kind is :repeat(_) and turn.answer is :missed
+}
+
 pub fn write(session: Session, phrases: Deck, date: Str) -> Text {
+  // Until then, the last prompt may have a miss that isn't among the turns.
+  proved require session.status is :over
+
   introduced = outcomes(session.drill, phrases).sorted_by(outcome => -outcome.misses())
   var text = "Phrase drill, {date}\n" + summary(session, introduced)
   for group in Group.all {
