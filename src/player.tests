@@ -82,7 +82,7 @@ fn Player.note_end(edit self) {
 
 fn number_after(screen: Str, prefix: Str) -> Int? {
   numbers = screen.lines().filter_map(line => try (try line.trim().strip_prefix(prefix)).to_int())
-  expect numbers.size <= 1
+  expect numbers.size <= 1 and (prefix.is_empty() or screen.count(prefix) == numbers.size)
   numbers.first()
 }
 

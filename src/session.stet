@@ -84,7 +84,11 @@ pub fn Session.showing(self) -> Prompt? {
 }
 
 // Whether there's a prompt that the player could miss. An introduction asks nothing.
-pub fn Session.is_asking(self) -> Bool { @showing()?.kind is some(:repeat(_)) }
+pub fn Session.is_asking(self) -> Bool {
+  claim result == (@showing() is some(prompt) and prompt.kind is not :introduction)
+
+  @showing()?.kind is some(:repeat(_))
+}
 
 pub fn Session.start(edit self) {
   if @status is :ready {

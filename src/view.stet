@@ -18,6 +18,9 @@ pub data App { session: Session, last_tick: Duration = 0s }
 // This runs again after every key or timer, so change the state only inside a handler, such as
 // `if ui.is_pressed(…)` or `if ui.every(…)`.
 pub fn show(edit app: App, phrases: Deck) {
+  // The screen isn't closed on a session that's still going.
+  claim if ui.quit called { app.session.status is :over }
+
   handle_keys(edit app.session)
   if app.session.status is :over { return ui.quit() }
 
@@ -71,6 +74,11 @@ fn handle_keys(edit session: Session) {
   claim if (old session).showing() is some(prompt) and session.showing() != prompt {
     is_letter_pressed('q', _) returned true
       and ((old session.status) is :finishing | :paused or is_letter_pressed('p', _) returned true)
+  }
+
+  // Once the session has started, Space always reaches it, whatever else has been pressed.
+  claim if (old session.status) is not :ready {
+    after ui.is_pressed(key, _, _) returned true { key != :char(' ') or Session.mark_miss called }
   }
 
   if session.status is :ready {

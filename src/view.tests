@@ -97,6 +97,14 @@ test "of any four keys, only a q after a q or in a pause cuts a prompt short" {
   }
 }
 
+test "after any keys, Space still marks the miss and the call is still hidden" {
+  var bike = Bike.new()
+  _ = bike.ride(" ", 25s)
+  expect not bike.ride(each("p", "q", "qp", "pp", "qpp", "\r\tx\x1b[A", "\x1b")).contains("¡")
+  shown = bike.ride(" ", 4900ms)
+  expect shown.contains("MISSED Opponent behind") and not shown.contains("¡")
+}
+
 test "a full-size screen has large digits, and the situation stays put at the reveal" {
   var bike = Bike.new((80, 24))
   _ = bike.ride(" ", 23s)
