@@ -1,3 +1,4 @@
+import ./planner { Bounds }
 import ./helpers { started, wait }
 
 fn deck_of(size: Int) -> Deck {
@@ -57,4 +58,30 @@ test "within a group, the phrase with the most misses is first" {
     "  call 0  (situation 0)",
     "      ✗ ✓ ✓ ✓   missed 1 of 4, now 4s to answer",
   ]
+}
+
+// The pattern of misses repeats. An hour gives long rows of marks, or long lists of phrases.
+test "a long session's report has every answer of every phrase" (pattern: List<Bool>) {
+  phrase_count = each(2, 40)
+  var session = Session.new(Bounds { length: 1h, phrase_count })
+  var marks = List.filled(phrase_count, Text()), asked = 0
+  session.start()
+  while session.drill.current is some(prompt) {
+    while session.showing() is none { session.tick(250ms) }
+    if prompt.kind is :repeat(_) {
+      is_missed = not pattern.is_empty() and pattern[asked % pattern.size]
+      if is_missed { session.mark_miss() }
+      marks[prompt.phrase] += if is_missed { "✗ " } else { "✓ " }
+      asked += 1
+    }
+
+    while session.showing() == prompt { session.tick(250ms) }
+  }
+
+  text = write(session, deck_of(phrase_count), "today")
+  for at, row in marks {
+    name_line = "  call {at}  (situation {at})\n"
+    expect text.count(name_line) == 1
+    if not row.is_empty() { expect text.contains("{name_line}      {row}  missed") }
+  }
 }

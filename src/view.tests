@@ -187,6 +187,19 @@ test "at any size, a repeat's time passes only if all of its text is shown" (
   }
 }
 
+// Generated sizes seldom land on the very row where the timeline appears, or on a window so narrow
+// that a wide character doesn't fit.
+test "a long phrase is whole or waiting, at every height and in the narrowest windows" {
+  situation = "後ろ Behind ".repeat(each(1, 9))
+  for columns in [3, 4, 5, 12, 13] {
+    for rows in 0..40 {
+      var bike = Bike.new((columns, rows), situation)
+      shown = without_spaces(bike.ride(" ", 100ms))
+      expect (bike.app.session.clock > 0s) == shown.contains(without_spaces("{situation}¡Atrás!"))
+    }
+  }
+}
+
 test "the large digits count down a rest and a repeat, second by second" {
   var bike = Bike.new((80, 24))
   _ = bike.ride(" ", 8s)
