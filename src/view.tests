@@ -192,7 +192,7 @@ test "at any size, a repeat's time passes only if all of its text is shown" (
 test "a long phrase is whole or waiting, at every height and in the narrowest windows" {
   situation = "後ろ Behind ".repeat(each(1, 9))
   for columns in [3, 4, 5, 12, 13] {
-    for rows in 0..40 {
+    for rows in 0..64 {
       var bike = Bike.new((columns, rows), situation)
       shown = without_spaces(bike.ride(" ", 100ms))
       expect (bike.app.session.clock > 0s) == shown.contains(without_spaces("{situation}¡Atrás!"))
