@@ -93,7 +93,10 @@ pub fn fits(cards: [Card], prompt: Prompt, length: Duration) -> Bool {
 // can be held up only by its own gaps and by owed repeats, so it allows for all of both, and takes
 // each repeat to be as long as one can be.
 pub fn has_room(cards: [Card], now: Duration, length: Duration) -> Bool {
-  owed_time = longest_repeat * cards.sum(card => card.owed)
+  owed = cards.sum(card => card.owed)
+  if owed == 0 { return true }  // This is most of a long session, and saves a pass over the cards.
+
+  owed_time = longest_repeat * owed
   cards.all(card => card.owed == 0 or latest_finish(card, now, owed_time) <= length)
 }
 
