@@ -10,7 +10,7 @@ A session lasts up to 20 minutes, unless `--minutes` gives another number from 2
 |-|-|
 | Space | Starts the session. After that, it marks the phrase on the screen as missed. A phrase that isn't marked counts as said. |
 | p | Pauses and resumes. |
-| q | Finishes after this prompt. Press it again, or Ctrl-C, to stop at once. |
+| q | Finishes after this prompt. Press it again, or Ctrl-C, to stop at once. It also stops at once during a pause or a rest. |
 
 ## For the tutor
 Write a UTF-8 text file with a phrase on each line. They are introduced from the top, at about one a minute.
@@ -40,14 +40,25 @@ A new phrase is shown with its call for 7s. A repeat counts down, and then shows
 The timeline at the bottom of the screen shows the whole plan, and is rearranged at each miss.
 
 ## What's proved, and what's tested
-These are proved of the schedule and its clock, for any number of phrases, any length and any misses:
-- Prompts never overlap, and each ends within the session.
-- In a session that runs to its end, every phrase that was introduced has been asked at least twice. A session of two minutes or more begins by introducing a phrase.
-- A missed phrase's next repeat has the shortest gap and the longest answering time. One that was said gets a longer gap and less time, up to the last level. No repeat starts before its level's gap has passed.
-- As time passes, a prompt gives way only when the session's clock reaches its end, and that clock never moves on by more than a quarter of a second at once. A repeat's reveal begins just when its answering time is up.
-- A marked miss is recorded against its prompt, both when the prompt ends and when the session is stopped during it.
+These are proved, for any number of phrases, any length, any misses and any order of Space, p and q. The numbers are those of the rules in NOTES.md.
 
-These are only tested: which of the prompts that fit goes next (against a plain model), how soon a missed phrase is back, reading the phrases, the keys, what's drawn, the timeline, and writing and saving the report. Indexes and arithmetic that aren't proved safe are checked at run time.
+| Rule | What's proved | Where the proof stops |
+|-|-|-|
+| 1 | Prompts never overlap. | |
+| 2 | Each prompt ends within the session. It appears with none of its time used, and stays until the session's clock reaches its end, unless it's stopped. The only one of those keys that stops it is a q after another q or in a pause. The clock never runs ahead of the time that passed, or by more than a quarter of a second at once. It stands still while the session is paused, and while the prompt is judged too large for the window. | Time is measured in beats, as NOTES.md says. It's only tested that a prompt which is judged to fit is really drawn whole, and that no other part of the view moves the clock. Ctrl-C and signals end the session from outside. |
+| 3 | In a session that runs to its end, every phrase that was introduced has been asked at least twice. A session of two minutes or more begins by introducing a phrase. | That later phrases are introduced when there's room is only tested. |
+| 4 | A missed phrase's next repeat has the longest answering time. If it's the next prompt, it starts 15s after the miss's prompt, or as soon after that as the screen is free. | How many other prompts go first is only tested. A late miss may not come back. |
+| 5 | A phrase that was said gets a longer level's gap and less time, up to the last level, and really waits at least as long as it just did. No repeat starts before its level's gap has passed. | |
+| 6 | The poster, which is the middle of the screen, has the situation and the seconds left for all of the answering time, and the call only for the 4s after that. During a rest it has no phrase. | The proof ends at the words that are handed over to be drawn. Their layout, the large digits and the rest of the screen are only tested. |
+| 7 | The poster's phrase is the one that a miss is booked against. A Space that's read during a repeat marks it. No key or lapse of time loses a miss or makes one up. A report is written only once the last miss is recorded, from a count of each phrase's misses that matches the record. | The report's text, with the marks in order, is only tested. So is its being saved and printed on every way out. |
+
+The tests cover where those proofs stop:
+- The schedule is compared with a plain model, which checks which of the prompts that fit goes next.
+- A player who sees only the terminal rides the whole program in simulation, with generated misses, pauses, small windows and ways of ending. The saved report has to match their own notes.
+- The screen is read back at many sizes, and each large digit is compared with a picture.
+- Reading the phrases, the options and the timeline are only tested, and one script rides the built program in real time.
+
+Nothing is proved about panics. Indexes and arithmetic that aren't proved safe are checked at run time.
 
 ## The code
 | In src/ | What it has |
@@ -60,3 +71,4 @@ These are only tested: which of the prompts that fit goes next (against a plain 
 | view.stet, poster.stet, timeline.stet | The keys and the screen, helped by large_digits.stet and clock_text.stet |
 | report.stet | The report's text |
 | main.stet | The options, the terminal and the files |
+| model.tests, player.tests | The plain model of the schedule, and the player who rides the whole program |
