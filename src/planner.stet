@@ -63,10 +63,9 @@ pub fn next_prompt(cards: [Card], now: Duration, bounds: Bounds) -> Prompt? {
     every card in cards { card.owed == 0 }
   }
 
+  // While there's room, the owed repeat that's due first can be given without using up anyone's.
   prove if now >= 0s and has_room(cards, now, bounds.length) and first_owed(cards) is some(phrase) {
     fits(cards, repeat_of(cards, phrase, now), bounds.length)
-  } by {
-    if first_owed(cards) is some(phrase) { first_owed_fits(cards, phrase, now, bounds.length) }
   }
 
   allowed = candidates(cards, now, bounds).filter(prompt => fits(cards, prompt, bounds.length))
@@ -132,28 +131,6 @@ spec fn is_first_owed(cards: [Card], phrase: Int) -> Bool {
   0 <= phrase < cards.size
     and cards[phrase].owed > 0
     and every card in cards { card.owed == 0 or cards[phrase].due() <= card.due() }
-}
-
-// While there's room, the owed repeat that's due first can be given without using up anyone's.
-proof fn first_owed_fits(cards: [Card], phrase: Size, now: Duration, length: Length) {
-  require now >= 0s, has_room(cards, now, length), is_first_owed(cards, phrase)
-
-  claim fits(cards, repeat_of(cards, phrase, now), length)
-
-  prompt = repeat_of(cards, phrase, now)
-  next = after(cards, prompt, :said)
-  owed = cards.sum(card => card.owed)
-  prove owed >= cards[phrase].owed
-  prove next.sum(card => card.owed) == owed - 1
-  prove latest_finish(cards[phrase], now, longest_repeat * owed) <= length
-  prove prompt.end() <= length
-  prove next[phrase].owed == 0
-    or latest_finish(next[phrase], prompt.end(), longest_repeat * (owed - 1)) <= length
-  prove every other in 0..cards.size {
-    other == phrase
-      or cards[other].owed == 0
-      or latest_finish(cards[other], prompt.end(), longest_repeat * (owed - 1)) <= length
-  }
 }
 
 // Each phrase that could be next, at the earliest time that it could start.
