@@ -222,3 +222,11 @@ test "a miss rearranges the timeline at once" {
     .contains("+···•••······••············••························••·····")
   expect bike.ride(" ").contains("+···•••···!!······••············••··························")
 }
+
+test "a window with no room for a single column can still show the blank" {
+  var bike = Bike.new()
+  _ = bike.ride(" ", 7s)
+  bike.screen.resize((2, 40))
+  _ = bike.ride("", 1s)
+  expect bike.app.session.clock == 8s
+}
