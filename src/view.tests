@@ -230,3 +230,21 @@ test "a window with no room for a single column can still show the blank" {
   _ = bike.ride("", 1s)
   expect bike.app.session.clock == 8s
 }
+
+// The times are of an introduction, a blank, a rest, a countdown and a call.
+test "every stage can be drawn in the smallest windows, and the clock runs unless it says why not" {
+  time = each(0s, 7s, 8s, 23s, 30s)
+  for side in 0..6 {
+    for length in 0..80 {
+      for size in [(side, length), (length, side)] {
+        var bike = Bike.new(size)
+        _ = bike.ride(" ")
+        wait(edit bike.app.session, time)
+        shown = bike.ride("", 100ms)
+        if size.0 >= 40 and size.1 >= 3 {
+          expect shown.contains("Enlarge") == (bike.app.session.clock == time)
+        }
+      }
+    }
+  }
+}
