@@ -44,6 +44,8 @@ fn marks(plan: [Turn], length: Duration, columns: Size) -> List<Mark> {
 }
 
 pub fn show(session: Session, columns: Size) {
+  if columns == 0 { return }
+
   length = session.drill.bounds.length
   now = column_at(session.clock, length, columns)
   var runs = List<Run>()
