@@ -248,3 +248,13 @@ test "every stage can be drawn in the smallest windows, and the clock runs unles
     }
   }
 }
+
+test "Space doesn't mark a repeat that the window has never had room for" {
+  var bike = Bike.new(situation: "An opponent is behind you. ".repeat(6) + "Quick!")
+  _ = bike.ride(" ", 20s)
+  bike.screen.resize((40, 6))
+  expect bike.ride("", 10s).contains("4:37 left Enlarge the window to go on.")
+  _ = bike.ride(" ")
+  bike.screen.resize((80, 8))
+  expect bike.ride("", 100ms).contains("CALL IT")
+}
