@@ -157,7 +157,7 @@ test "the report is never added to the phrases" with scenarios {
   })
 }
 
-type Action = miss | pause | miss_in_pause | take_back_q | shrink_window
+type Action = miss | pause | miss_in_pause | take_back_q | shrink_window | miss_in_small_window
 type Ending = runs_out | q | q_twice | q_in_pause | ctrl_c | terminated | hung_up | input_closed
 type HalfSeconds = Int where 1 <= it <= 48
 type Steps = List<(HalfSeconds, Action)> where it.size <= 16
@@ -170,9 +170,14 @@ fn act(edit rider: Player, action: Action) {
       rider.watch(3s)
       rider.press(if action is :miss_in_pause { " p" } else { "p" })
     }
-    :shrink_window => {
+    :shrink_window | :miss_in_small_window => {
       rider.resize(4)
       rider.watch(13s)
+      if action is :miss_in_small_window {
+        rider.press(" ")
+        rider.watch(500ms)
+      }
+
       rider.resize(player.usual_rows)
     }
   }
@@ -266,4 +271,9 @@ test "the report has what the player saw and marked, however the ride goes" (
 // Phrase 0 is missed, 1 is said, and the ride ends during the first repeat of 2.
 test "each ending reports the last prompt by the same rule" with scenarios {
   ride([(48, :miss), (48, :take_back_q)], each("", " "), each(Ending.all))
+}
+
+// The window shrinks in a countdown, at a call, and in the blank before the next repeat.
+test "in a small window, Space marks only the repeat that the player last saw" with scenarios {
+  ride([(48, :pause), (each(2, 16, 21), :miss_in_small_window)], "", :q)
 }

@@ -87,7 +87,12 @@ fn number_after(screen: Str, prefix: Str) -> Int? {
 }
 
 fn Player.read(edit self, screen: Str) {
-  if screen.contains("Enlarge") { return }
+  // A blank fits any window, so what's hidden after one is the next prompt.
+  if screen.contains("Enlarge") {
+    if @showing?.is_blank == true { @note_end() }
+    return
+  }
+
   call = number_after(screen, "Call-")
   countdown = number_after(screen, "")
   phrase = number_after(screen, "Situation-") else {
