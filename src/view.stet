@@ -3,6 +3,7 @@ import extra/term_ui as ui
 import extra/tui { Style }
 import ./clock_text
 import ./deck { Deck }
+import ./pace { Prompt }
 import ./poster { Poster }
 import ./session { Session }
 import ./timeline
@@ -12,16 +13,24 @@ const tick = 100ms
 // With fewer rows than this, the timeline would crowd out the large digits.
 const min_rows_for_timeline = 13
 
-// `last_tick` is what `ui.elapsed` read when the session was last told the time.
-pub data App { session: Session, last_tick: Duration = 0s }
+pub data App {
+  session: Session,
+  // What `ui.elapsed` read when the session was last told the time.
+  last_tick: Duration = 0s,
+  // The prompt of the last poster that was drawn, if it had one.
+  last_drawn: Prompt? = none,
+}
 
 // This runs again after every key or timer, so change the state only inside a handler, such as
 // `if ui.is_pressed(…)` or `if ui.every(…)`.
 pub fn show(edit app: App, phrases: Deck) {
+  // A miss is marked only against a prompt that has been drawn.
+  claim before Session.mark_miss(marked) { marked.showing() == old app.last_drawn }
+
   // The screen isn't closed on a session that's still going.
   claim if ui.quit called { app.session.status is :over }
 
-  handle_keys(edit app.session)
+  handle_keys(edit app.session, is_prompt_seen: app.last_drawn == app.session.showing())
   if app.session.status is :over { return ui.quit() }
 
   ui.column(height: :fill, padding: (1, 0), () => {
@@ -33,9 +42,12 @@ pub fn show(edit app: App, phrases: Deck) {
 
 // The session's clock runs only while the whole poster is on the screen.
 fn show_poster(edit app: App, phrases: Deck, columns: Size, rows: Size) {
-  // Time never passes for a prompt that doesn't fit, whatever its kind or stage.
-  claim if not poster.of(old app.session, phrases).fits(columns, rows) {
-    app.session == old app.session
+  // A prompt counts as drawn just when it fits. Time never passes for one that doesn't, whatever
+  // its kind or stage.
+  claim if poster.of(old app.session, phrases).fits(columns, rows) {
+    app.last_drawn == (old app.session).showing()
+  } else {
+    app.last_drawn == old app.last_drawn and app.session == old app.session
   }
 
   // What's drawn is the session's own poster, and only if it fits.
@@ -55,6 +67,7 @@ fn show_poster(edit app: App, phrases: Deck, columns: Size, rows: Size) {
   is_whole = current.fits(columns, rows)
   if is_whole {
     ui.canvas((edit frame) => current.draw(edit frame))
+    app.last_drawn = app.session.showing()
     if rows >= min_rows_for_timeline and current.fits(columns, rows - timeline.height) {
       timeline.show(app.session, columns)
     }
@@ -69,15 +82,15 @@ fn show_poster(edit app: App, phrases: Deck, columns: Size, rows: Size) {
   }
 }
 
-fn handle_keys(edit session: Session) {
+fn handle_keys(edit session: Session, is_prompt_seen: Bool) {
   // The only key that can cut a prompt short is a q that comes after another, or during a pause.
   claim if (old session).showing() is some(prompt) and session.showing() != prompt {
     is_letter_pressed('q', _) returned true
       and ((old session.status) is :finishing | :paused or is_letter_pressed('p', _) returned true)
   }
 
-  // Once the session has started, Space always reaches it, whatever else has been pressed.
-  claim if (old session.status) is not :ready {
+  // Once a prompt has been seen, Space always reaches it, whatever else has been pressed.
+  claim if is_prompt_seen and (old session.status) is not :ready {
     after ui.is_pressed(key, _, _) returned true { key != :char(' ') or Session.mark_miss called }
   }
 
@@ -87,7 +100,7 @@ fn handle_keys(edit session: Session) {
     return
   }
 
-  if ui.is_pressed(:char(' '), help: "missed it") { session.mark_miss() }
+  if ui.is_pressed(:char(' '), help: "missed it") and is_prompt_seen { session.mark_miss() }
   if is_letter_pressed('p', if session.status is :paused { "resume" } else { "pause" }) {
     session.toggle_pause()
   }
