@@ -1,0 +1,34 @@
+"""Runs the built program, $PROGRAM, on a pseudo-terminal, for the scripts beside this file."""
+import contextlib
+import fcntl
+import os
+import pty
+import select
+import struct
+import subprocess
+import termios
+import time
+
+
+@contextlib.contextmanager
+def launched(*arguments):
+    """Gives the program, and the two ends of its terminal, once it has drawn its first screen."""
+    keyboard, terminal = pty.openpty()
+    fcntl.ioctl(terminal, termios.TIOCSWINSZ, struct.pack("4H", 24, 80, 0, 0))
+    command = [os.environ["PROGRAM"], *arguments]
+    program = subprocess.Popen(command, stdin=terminal, stdout=terminal)
+    try:
+        wait_for(keyboard, b"READY", 30)
+        yield program, keyboard, terminal
+    finally:
+        program.kill()
+
+
+def wait_for(keyboard, text, seconds):
+    """Reads the program's output until it has written `text`."""
+    deadline = time.monotonic() + seconds
+    written = b""
+    while text not in written:
+        left = deadline - time.monotonic()
+        assert left > 0 and select.select([keyboard], [], [], left)[0], (text, written[-500:])
+        written += os.read(keyboard, 1 << 16)
