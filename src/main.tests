@@ -5,12 +5,20 @@ import server/scenarios {
   CommandResult, HostProcess, becomes_true, read_file, run_command, start_command, write_file,
 }
 import ./player { Note, Player }
+import ./scroll_lock { Key, LockableOutput, ScrollLock }
+
+with ScrollLock = Key {}
 
 const calls = "Opponent behind | ¡Atrás!\nNobody near | ¡Solo!\n"
 
 fn with_files(scene: fn()) {
   files: List<(Str, [u8])> = [("calls.txt", calls), ("bad.txt", "a | b\nc\n")]
-  scenarios.run(main, autostart: false, files: files, scene)
+  scenarios.run(
+    () => with Stdout = LockableOutput {} { main() },
+    autostart: false,
+    files: files,
+    scene,
+  )
 }
 
 fn screen(program: HostProcess) -> Text {
@@ -157,7 +165,16 @@ test "the report is never added to the phrases" with scenarios {
   })
 }
 
-type Action = miss | pause | miss_in_pause | take_back_q | shrink_window | miss_in_small_window
+type Action =
+  | miss
+  | pause
+  | miss_in_pause
+  | take_back_q
+  | shrink_window
+  | miss_in_small_window
+  | freeze
+  | miss_in_freeze
+
 type Ending = runs_out | q | q_twice | q_in_pause | ctrl_c | terminated | hung_up | input_closed
 type HalfSeconds = Int where 1 <= it <= 48
 type Steps = List<(HalfSeconds, Action)> where it.size <= 16
@@ -179,6 +196,17 @@ fn act(edit rider: Player, action: Action) {
       }
 
       rider.resize(player.usual_rows)
+    }
+    :freeze | :miss_in_freeze => {
+      ScrollLock.set(true)
+      rider.watch(13s)
+      if action is :miss_in_freeze {
+        rider.end_any_blank()  // A blank's one second is long over, whatever the screen says.
+        rider.press(" ")
+        _ = tasks.sleep(500ms)
+      }
+
+      ScrollLock.set(false)
     }
   }
 
@@ -276,4 +304,9 @@ test "each ending reports the last prompt by the same rule" with scenarios {
 // The window shrinks in a countdown, at a call, and in the blank before the next repeat.
 test "in a small window, Space marks only the repeat that the player last saw" with scenarios {
   ride([(48, :pause), (each(2, 16, 21), :miss_in_small_window)], "", :q)
+}
+
+// The terminal freezes in a countdown, at a call, and just before the next repeat.
+test "no prompt goes by or is marked unseen while the terminal is frozen" with scenarios {
+  ride([(48, :pause), (each(2, 16, 21), each(Action.freeze, Action.miss_in_freeze))], "", :q)
 }

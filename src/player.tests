@@ -80,6 +80,10 @@ fn Player.note_end(edit self) {
   @notes.push(note)
 }
 
+pub fn Player.end_any_blank(edit self) {
+  if @showing?.is_blank == true { @note_end() }
+}
+
 fn number_after(screen: Str, prefix: Str) -> Int? {
   numbers = screen.lines().filter_map(line => try (try line.trim().strip_prefix(prefix)).to_int())
   expect numbers.size <= 1 and (prefix.is_empty() or screen.count(prefix) == numbers.size)
@@ -88,10 +92,7 @@ fn number_after(screen: Str, prefix: Str) -> Int? {
 
 fn Player.read(edit self, screen: Str) {
   // A blank fits any window, so what's hidden after one is the next prompt.
-  if screen.contains("Enlarge") {
-    if @showing?.is_blank == true { @note_end() }
-    return
-  }
+  if screen.contains("Enlarge") { return @end_any_blank() }
 
   call = number_after(screen, "Call-")
   countdown = number_after(screen, "")
@@ -102,7 +103,7 @@ fn Player.read(edit self, screen: Str) {
     return
   }
 
-  if @showing?.is_blank == true { @note_end() }
+  @end_any_blank()
   var note = @showing else Note { phrase, is_repeat: @notes.any(other => other.phrase == phrase) }
   expect phrase == note.phrase and screen.contains("MISSED") == note.is_missed
 
