@@ -19,7 +19,7 @@
 - The room for first repeats is judged on the safe side, so a phrase that could just have been squeezed into the last three minutes may be left out.
 - A session ends as soon as nothing more fits, which can be minutes early with few phrases. Rests aren't filled with extra repeats, since that would shorten the gaps.
 - Space does nothing during an introduction or a rest, or for a repeat that hasn't been on the screen yet. A miss can't be taken back, and doesn't shorten its prompt. It can be marked during a pause.
-- The clock stands still during a pause, while the program is suspended, and while the window is too small for the whole prompt. That time doesn't count toward the session's minutes.
+- The clock stands still during a pause, while the program is suspended, while the terminal takes no output, and while the window is too small for the whole prompt. That time doesn't count toward the session's minutes.
 - The clock moves in beats of a tenth of a second, and a prompt's time starts at the beat that first draws it. So a session can take a tenth of a second longer for each prompt and rest. The beat in which the clock starts or goes on again counts in full, and after a suspension that's a quarter of a second.
 - During a rest or a pause, q ends the session at once. Pausing cancels an earlier q.
 - Only the player's second q, a q during a pause, Ctrl-C, a signal or a closed terminal can cut a prompt short. That prompt is left out of the report, unless it was marked as missed.

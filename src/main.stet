@@ -9,6 +9,7 @@ import terminal
 import zone
 import extra/term_ui as ui
 import ./deck { Deck }
+import ./display { Display, Output, WatchedScreen }
 import ./planner { Bounds }
 import ./report
 import ./session { Session }
@@ -36,9 +37,11 @@ const time_to_stop = 5s
 fn run_on_screen(edit app: App, phrases: Deck) -> u8 {
   options = ui.Options { uses_mouse: false }
   (ending, received) = terminal.full_screen(time_to_stop, screen => with ScreenIo = screen.io() {
-    ui.run(edit app, options, (edit draft, edit provider) => with ui.View = edit provider {
-      view.show(edit draft, phrases)
-    })
+    with Display = Output {}, ScreenIo = WatchedScreen {} {
+      ui.run(edit app, options, (edit draft, edit provider) => with ui.View = edit provider {
+        view.show(edit draft, phrases, is_frozen: Display.is_frozen(Clock.monotonic()))
+      })
+    }
   }) catch e {
     return io.report(1, "drill: can't use the terminal: {e}")
   }

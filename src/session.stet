@@ -11,8 +11,8 @@ pub type Status =
   | finishing  // It's running, and will be over when the current prompt is.
   | over
 
-// The most that the clock moves at once. A longer delay means that the program was suspended or the
-// terminal was stuck, so the player saw nothing, and counting it would cut a prompt off.
+// The most that the clock moves at once. A longer delay means that the program was suspended or
+// kept waiting, so the player saw nothing, and counting it would cut a prompt off.
 pub const max_step = 250ms
 
 pub type Session {

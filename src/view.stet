@@ -22,26 +22,42 @@ pub data App {
 }
 
 // This runs again after every key or timer, so change the state only inside a handler, such as
-// `if ui.is_pressed(…)` or `if ui.every(…)`.
-pub fn show(edit app: App, phrases: Deck) {
-  // A miss is marked only against a prompt that has been drawn.
-  claim before Session.mark_miss(marked) { marked.showing() == old app.last_drawn }
+// `if ui.is_pressed(…)` or `if ui.every(…)`. While `is_frozen`, what's drawn isn't reaching the
+// player.
+pub fn show(edit app: App, phrases: Deck, is_frozen: Bool) {
+  // A miss is marked only against a prompt that has been drawn. On a frozen terminal, some of its
+  // time must also have passed, or it may never have got through.
+  claim before Session.mark_miss(marked) {
+    marked.showing() == old app.last_drawn
+      and (not is_frozen or marked.showing()?.start != marked.clock)
+  }
+
+  // No time passes on a frozen terminal.
+  claim if is_frozen { app.session.clock == old app.session.clock }
 
   // The screen isn't closed on a session that's still going.
   claim if ui.quit called { app.session.status is :over }
 
-  handle_keys(edit app.session, is_prompt_seen: app.last_drawn == app.session.showing())
+  handle_keys(edit app.session, is_prompt_seen: app.is_prompt_seen(is_frozen))
   if app.session.status is :over { return ui.quit() }
 
   ui.column(height: :fill, padding: (1, 0), () => {
     status_line(app.session)
-    ui.with_size((columns, rows) => show_poster(edit app, phrases, columns, rows))
+    ui.with_size((columns, rows) => show_poster(edit app, phrases, columns, rows, is_frozen))
     ui.key_help()
   })
 }
 
+// A terminal that froze before any of a prompt's time had passed may still show the one before.
+fn App.is_prompt_seen(self, is_frozen: Bool) -> Bool {
+  prompt = @session.showing() else return false
+  @last_drawn == prompt and (not is_frozen or @session.clock > prompt.start)
+}
+
 // The session's clock runs only while the whole poster is on the screen.
-fn show_poster(edit app: App, phrases: Deck, columns: Size, rows: Size) {
+fn show_poster(edit app: App, phrases: Deck, columns: Size, rows: Size, is_frozen: Bool) {
+  claim if is_frozen { app.session == old app.session }
+
   // A prompt counts as drawn just when it fits. Time never passes for one that doesn't, whatever
   // its kind or stage.
   claim if poster.of(old app.session, phrases).fits(columns, rows) {
@@ -77,7 +93,7 @@ fn show_poster(edit app: App, phrases: Deck, columns: Size, rows: Size) {
 
   if ui.every("tick", tick) {
     now = ui.elapsed()
-    if is_whole { app.session.tick(now - app.last_tick) }
+    if is_whole and not is_frozen { app.session.tick(now - app.last_tick) }
     app.last_tick = now
   }
 }

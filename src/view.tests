@@ -17,8 +17,10 @@ fn Bike.new(size: (Int, Int) = (80, 8), situation: Str = "Opponent behind") -> B
 }
 
 fn Bike.look(edit self) -> Text {
-  frame =
-    @screen.render((edit provider) => with ui.View = edit provider { show(edit @app, @phrases) })
+  frame = @screen.render((edit provider) => with ui.View = edit provider {
+    show(edit @app, @phrases, is_frozen: false)
+  })
+
   frame.text()
 }
 
