@@ -144,6 +144,17 @@ test "a report that can't be saved is still printed" with scenarios {
   })
 }
 
+test "a report is printed if another program keeps its file locked" with scenarios {
+  with_files(() => {
+    program = launch_and_miss("calls.txt")
+    _lock = io.lock("drill-reports.txt")
+    program.type_text("qq")
+    expect program.wait_for_exit(5s) == 1
+    expect program.stderr().contains("can't save the report")
+      and program.stdout().contains(first_miss)
+  })
+}
+
 test "a report that can't be printed is still saved" with scenarios {
   with_files(() => {
     program = launch_and_miss("calls.txt")
