@@ -99,18 +99,21 @@ const first_miss = "Still being missed\n  ¡Atrás!  (Opponent behind)\n"
 
 type WayOut = q | q_twice | ctrl_c | terminated | hung_up
 
+fn leave_by(way: WayOut, program: HostProcess) {
+  match way {
+    :q => program.type_text("q")
+    :q_twice => program.type_text("qq")
+    :ctrl_c => program.type_text("\x03")
+    :terminated => program.signal(:term)
+    :hung_up => program.signal(:hup)
+  }
+}
+
 test "a miss reaches the report however the session ends" with scenarios {
   with_files(() => {
     program = launch_and_miss("calls.txt --report out.txt")
     way = each(WayOut.all)
-    match way {
-      :q => program.type_text("q")
-      :q_twice => program.type_text("qq")
-      :ctrl_c => program.type_text("\x03")
-      :terminated => program.signal(:term)
-      :hung_up => program.signal(:hup)
-    }
-
+    leave_by(way, program)
     expect program.wait_for_exit(12s) == exit_code(way)
     expect read_file("out.txt") is some(saved) and saved.contains(first_miss)
   })
@@ -121,6 +124,31 @@ table exit_code(way: WayOut) -> Int {
   :ctrl_c        => 130
   :terminated    => 143
   :hung_up       => 129
+}
+
+type Trouble = locked_file | full_disk | frozen_terminal | frozen_in_pause
+
+// A shutdown comes afterward, for a program that's still there.
+test "the report is saved or printed, whatever is stuck as the session ends" with scenarios {
+  with_files(() => {
+    program = launch_and_miss("calls.txt")
+    trouble = each(Trouble.all)
+    _lock = if trouble is :locked_file { some(io.lock("drill-reports.txt")) } else { none }
+    if trouble is :full_disk { scenarios.set_disk_fault(:full) }
+    if trouble is :frozen_in_pause { program.type_text("p") }
+    _ = tasks.sleep(1s)
+    ScrollLock.set(trouble is :frozen_terminal | :frozen_in_pause)
+    _ = tasks.sleep(2s)
+
+    leave_by(each(WayOut.all), program)
+    if program.wait_for_exit(12s) is none { program.signal(:term) }
+    expect program.wait_for_exit(10s) is not none
+    match trouble {
+      :locked_file | :full_disk => expect program.stdout().contains(first_miss)
+      :frozen_terminal | :frozen_in_pause =>
+        expect read_file("drill-reports.txt") is some(saved) and saved.contains(first_miss)
+    }
+  })
 }
 
 test "two sessions that end together both add to the earlier reports" with scenarios {

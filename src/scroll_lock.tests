@@ -12,7 +12,13 @@ pub fn Key.is_on(self) -> Bool { @is_down }
 pub data LockableOutput {}
 
 pub LockableOutput is Stdout {
-  forward write, flush
+  forward flush
+
+  // This blocks every task, so that nothing more happens before the program is killed.
+  fn write(self, data: [u8]) {
+    if ScrollLock.is_on() { tasks.quit(137) }
+    Stdout.write(data)
+  }
 
   fn write_unbuffered(self, data: [u8], more_ms: Int) -> Stdout.write_unbuffered {
     while ScrollLock.is_on() {
