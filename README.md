@@ -69,7 +69,7 @@ Nothing is proved about panics. Indexes and arithmetic that aren't proved safe a
 | drill.stet | A session's run of prompts, and the claims about it |
 | session.stet | The clock, pausing and marking a miss |
 | view.stet, poster.stet, timeline.stet | The keys and the screen, helped by large_digits.stet and clock_text.stet |
-| display.stet | Noticing that the terminal has stopped taking output |
+| display.stet | Coping with a terminal that has stopped taking output |
 | report.stet | The report's text |
 | main.stet | The options, the terminal and the files |
 | model.tests, player.tests, scroll_lock.tests | The plain model of the schedule, the player who rides the whole program, and a terminal that can freeze |

@@ -1,5 +1,6 @@
 // Stands between term_ui and the terminal, which can stop taking output, as a console does under
-// Scroll Lock. term_ui's timers carry on regardless, so the view has to be told.
+// Scroll Lock. term_ui's timers carry on regardless, so the view has to be told. And its parting
+// write would block the whole program, so that has to wait until the report is safe.
 import screen_io { ScreenIo }
 
 // A frame that takes longer than this to be accepted was held up by a freeze.
@@ -9,9 +10,13 @@ const slowest_frame = 250ms
 // longer. They were meant for the old screen.
 const thaw_time = 100ms
 
-pub shared port Display = Output { is_frozen, begin_frame, end_frame }
+pub shared port Display = Output { is_frozen, begin_frame, end_frame, hold_back, take_held }
 
-pub data Output { frame_begun: MonotonicTime? = none, freeze_ended: MonotonicTime? = none }
+pub data Output {
+  frame_begun: MonotonicTime? = none,
+  freeze_ended: MonotonicTime? = none,
+  held: Text = "",
+}
 
 // Whether the player may be looking at something older than the last frame.
 pub fn Output.is_frozen(self, now: MonotonicTime) -> Bool {
@@ -24,15 +29,29 @@ fn Output.end_frame(edit self, now: MonotonicTime) {
   if @frame_begun.take() is some(begun) and now - begun > slowest_frame { @freeze_ended = now }
 }
 
+fn Output.hold_back(edit self, text: Str) { @held += text }
+
+fn Output.take_held(edit self) -> Text { replace(edit @held, "") }
+
+// Writes what was held back. On a frozen terminal this blocks every task.
+pub fn flush() { ScreenIo.write(Display.take_held()) }
+
 // Passes calls on to the real screen, and keeps `Display` up to date.
 pub data WatchedScreen {}
 
 pub WatchedScreen is ScreenIo {
-  forward size, palette, is_full_screen, hold, release, write, read, wait_for_resize, suspend
+  forward size, palette, is_full_screen, hold, release, read, wait_for_resize
+
+  fn write(self, text: Str) { Display.hold_back(text) }
+
+  fn suspend(self) -> ScreenIo.suspend {
+    flush()
+    ScreenIo.suspend()
+  }
 
   fn draw(self, text: Str) -> ScreenIo.draw {
     Display.begin_frame(Clock.monotonic())
-    outcome = ScreenIo.draw(text)
+    outcome = ScreenIo.draw(Display.take_held() + text)
     Display.end_frame(Clock.monotonic())
     outcome
   }

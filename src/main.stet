@@ -32,17 +32,29 @@ type Minutes = Int where 2 <= it <= 24 * 60
 // How long the program has to finish after a signal such as SIGTERM.
 const time_to_stop = 5s
 
+// How long to wait for another program that has the report's file locked. It has to leave time to
+// print the report after a signal.
+const time_for_lock = 2s
+
 // Takes over the terminal, runs the view until it ends, and then puts the terminal back. Returns
-// the exit code.
-fn run_on_screen(edit app: App, phrases: Deck) -> u8 {
+// the exit code. `before_closing` runs before that last step, which may never end, and while
+// signals are still caught.
+fn run_on_screen(edit app: App, phrases: Deck, before_closing: fn(edit Session)) -> u8 {
   options = ui.Options { uses_mouse: false }
-  (ending, received) = terminal.full_screen(time_to_stop, screen => with ScreenIo = screen.io() {
-    with Display = Output {}, ScreenIo = WatchedScreen {} {
-      ui.run(edit app, options, (edit draft, edit provider) => with ui.View = edit provider {
-        view.show(edit draft, phrases, is_frozen: Display.is_frozen(Clock.monotonic()))
-      })
-    }
-  }) catch e {
+  (ending, received) = terminal.full_screen(
+    time_to_stop,
+    screen => with ScreenIo = screen.io(), Display = Output {} {
+      view_ending = with ScreenIo = WatchedScreen {} {
+        ui.run(edit app, options, (edit draft, edit provider) => with ui.View = edit provider {
+          view.show(edit draft, phrases, is_frozen: Display.is_frozen(Clock.monotonic()))
+        })
+      }
+
+      as_cleanup(() => before_closing(edit app.session))
+      display.flush()
+      view_ending
+    },
+  ) catch e {
     return io.report(1, "drill: can't use the terminal: {e}")
   }
 
@@ -60,22 +72,20 @@ fn date_now() -> Text {
   local.format("%Y-%m-%d %H:%M %Z", Clock.now())
 }
 
-// Saves the report and prints it, and returns false if either failed. It's saved first, since the
-// terminal may be gone, and it's printed even if it couldn't be saved.
-fn deliver(text: Str, path: Path) -> Bool {
-  var is_delivered = true
-  io.append_lines(path, "{text}\n") catch e {
+data Report { text: Text, is_saved: Bool }
+
+// Ends the session however far it got, and saves its report, if anything was recorded.
+fn save_report(edit session: Session, phrases: Deck, date: Str, path: Path) -> Report? {
+  session.stop()
+  if session.drill.turns.is_empty() { return none }
+
+  text = report.write(session, phrases, date)
+  io.append_lines(path, "{text}\n", wait: time_for_lock) catch e {
     Log.line("drill: can't save the report, so copy it from here: {e}")
-    is_delivered = false
+    return Report { text, is_saved: false }
   }
 
-  note = if is_delivered { "\nThis report was added to {path.display()}\n" } else { "" }
-  io.write_stdout(text + note) catch e {
-    Log.line("drill: can't print the report: {e}")
-    is_delivered = false
-  }
-
-  is_delivered
+  Report { text, is_saved: true }
 }
 
 fn main() -> u8 {
@@ -96,10 +106,14 @@ fn main() -> u8 {
   date = date_now()
   bounds = Bounds { length: 1m * options.minutes, phrase_count: phrases.size }
   var app = App { session: Session.new(bounds) }
-  code = run_on_screen(edit app, phrases)
+  var written: Report? = none
+  code = run_on_screen(edit app, phrases, (edit session) => {
+    written = save_report(edit session, phrases, date, report_path)
+  })
 
-  // However the screen closed, the tutor hears of what was done.
-  app.session.stop()
-  if app.session.drill.turns.is_empty() { return code }
-  if deliver(report.write(app.session, phrases, date), report_path) { code } else { 1 }
+  // It's printed even if it couldn't be saved.
+  Report { text, is_saved } = written else return code
+  note = if is_saved { "\nThis report was added to {report_path.display()}\n" } else { "" }
+  io.write_stdout(text + note) catch e { return io.report(1, "drill: can't print the report: {e}") }
+  if is_saved { code } else { 1 }
 }
