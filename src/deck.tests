@@ -28,3 +28,9 @@ test "whatever is read is safe to print" (situation: Text, call: Text) {
 }
 
 test "the sample file is read" { expect parse(spanish.utf8_lossy()).size == 20 }
+
+test "a line that looks blank, or like a comment, is skipped" {
+  // The second file of two that were joined has its own byte-order mark.
+  expect parse("a | b\n\u{200b}\n\u{feff}# situation | call\n")
+    == [Phrase { situation: "a", call: "b" }]
+}
