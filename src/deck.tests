@@ -34,3 +34,19 @@ test "a line that looks blank, or like a comment, is skipped" {
   expect parse("a | b\n\u{200b}\n\u{feff}# situation | call\n")
     == [Phrase { situation: "a", call: "b" }]
 }
+
+test "no invisible character makes a line, a comment or a call into something else" {
+  for code in 0..0x110000 {
+    char = Char.of(u32(code)) else continue
+    if not unicode.is_default_ignorable(char) { continue }
+    expect parse("{char}\n{char} {char}# x | y\n{char}a | b")
+      == [Phrase { situation: "a", call: "b" }]
+    expect parse("{char} | b") fails :bad_line(1, :no_situation)
+    expect parse("a | {char}") fails :bad_line(1, :no_call)
+  }
+}
+
+test "the joiners that spell a word are kept" {
+  call = each("می\u{200c}روم", "ශ්\u{200d}රී", "⚽\u{fe0f}")
+  expect parse("a | {call}")[0].call == call
+}
