@@ -25,6 +25,6 @@
 - Only the player's second q, a q during a pause, Ctrl-C, a signal or a closed terminal can cut a prompt short. That prompt is left out of the report, unless it was marked as missed.
 - A session that's stopped before anything is recorded leaves no report. Nor does one that's killed outright or loses power, since the report is written at the end.
 - A report is never added to the file of phrases. One that can't be saved, or whose file is kept locked for 2s, is still printed.
-- A bad line stops the program before the session starts, and is named by its number. A phrase can't contain `|`. Runs of spaces become one, and invisible control characters are dropped.
+- A bad line stops the program before the session starts, and is named by its number. A phrase can't contain `|`. Runs of spaces become one, and invisible control characters are dropped, as is anything invisible at the start of a line.
 - The longest session is a day, since the whole of it is planned again at each miss.
 - The exit code is 0 after a session, 1 if the terminal or the report failed, 2 for a bad option or file, and 130 after Ctrl-C.

@@ -24,12 +24,10 @@ Error is Shown {
   }
 }
 
-const byte_order_mark = "\u{feff}"
-
 pub fn parse(text: Str) -> Deck {
   var phrases = List<Phrase>()
-  for index, raw_line in text.trim_prefix(byte_order_mark).lines() {
-    line = printable(raw_line)
+  for index, raw_line in text.lines() {
+    line = printable(from_first_visible(raw_line))
     if line.is_empty() or line.starts_with("#") { continue }
     phrases.push(parse_phrase(line) catch fault { fail Error.bad_line(index + 1, fault) })
   }
@@ -41,8 +39,8 @@ pub fn parse(text: Str) -> Deck {
 fn parse_phrase(line: Str) -> Phrase {
   (situation, some(call)) = line.cut('|') else fail Fault.no_bar
   if call.has('|') { fail Fault.extra_bar }
-  if situation.is_blank() { fail Fault.no_situation }
-  if call.is_blank() { fail Fault.no_call }
+  if situation.is_empty() { fail Fault.no_situation }
+  if from_first_visible(call).is_empty() { fail Fault.no_call }
   Phrase { situation: situation.trim(), call: call.trim() }
 }
 
@@ -55,4 +53,11 @@ fn printable(line: Str) -> Text {
   }
 
   unicode.words(kept).join(" ")
+}
+
+// Skips whatever can't be seen, such as a byte-order mark. Later on, it may be part of a word.
+fn from_first_visible(text: Str) -> Str {
+  unicode.split_prefix_where(text, char => {
+    char.is_space() or char.is_unsafe_to_print() or unicode.is_default_ignorable(char)
+  }).1
 }
