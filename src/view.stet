@@ -32,6 +32,14 @@ pub fn show(edit app: App, phrases: Deck, is_frozen: Bool) {
       and (not is_frozen or marked.showing()?.start != marked.clock)
   }
 
+  // Only Space marks a miss, and it reaches any prompt that has been drawn on a working terminal.
+  claim before Session.mark_miss(_) { ui.is_pressed(key: :char(' ')) returned true }
+  claim if not is_frozen
+      and (old app.session).showing() is some(prompt)
+      and old app.last_drawn == prompt {
+    after ui.is_pressed(key, _, _) returned true { key != :char(' ') or Session.mark_miss called }
+  }
+
   // No time passes on a frozen terminal.
   claim if is_frozen { app.session.clock == old app.session.clock }
 
