@@ -2,7 +2,10 @@
 
 ## Open questions
 - **How many are a phrase's "first repeats"?** The spec doesn't say. They are two.
-- **Who gets the last minutes, a missed phrase or a new phrase's first repeats?** The first repeats do, since they were the condition for introducing it. So a phrase that's missed near the end may not come back. The report then lists it as still being missed.
+- **Who gets the last minutes, a missed phrase or a new phrase's first repeats?** The first repeats do, since they were the condition for introducing it. So a phrase that's missed in about the last minute may not come back. The report then lists it as still being missed.
+- **May a few hard phrases take over the session?** The lowest level always goes first, so three phrases that are missed every time fill it. Phrases that were going well then wait up to the end, however overdue, and the report calls them never missed. Letting a long overdue repeat go first would stretch a missed phrase's 15s.
+- **Should the report be saved as the session goes?** It's written at the end, so a power cut or an outright kill loses it, and a report file that can't be written isn't noticed until then. The alternative is a draft that's saved at each prompt.
+- **Can a situation begin with a shirt number?** `#9 is unmarked | ¡Al nueve!` is a comment, and is skipped without a word. The alternative is that a comment needs a space after its `#`.
 - **Should one session carry on from the last?** The spec speaks of one session, so each starts afresh from the top of the file. The tutor chooses what's practiced by reordering the file.
 - **May q cut off a prompt that's paused?** The spec says that prompts are never cut off. I take that to bind the program and not the player, so it may: a player who has paused has often left the bike. Otherwise it would have to start the clock again.
 
@@ -23,6 +26,7 @@
 - The clock moves in beats of a tenth of a second, and a prompt's time starts at the beat that first draws it. So a session can take a tenth of a second longer for each prompt and rest. The beat in which the clock starts or goes on again counts in full, and after a suspension that's a quarter of a second.
 - During a rest or a pause, q ends the session at once. Pausing cancels an earlier q.
 - Only the player's second q, a q during a pause, Ctrl-C, a signal or a closed terminal can cut a prompt short. That prompt is left out of the report, unless it was marked as missed.
+- Keys that are typed while the terminal takes no output act once it does again. A connection that buffers the output, as ssh does, hides a freeze until its buffer is full.
 - A session that's stopped before anything is recorded leaves no report. Nor does one that's killed outright or loses power, since the report is written at the end.
 - A report is never added to the file of phrases. One that can't be saved, or whose file is kept locked for 2s, is still printed.
 - A bad line stops the program before the session starts, and is named by its number. A phrase can't contain `|`. Runs of spaces become one, and invisible control characters are dropped, as is anything invisible at the start of a line.
