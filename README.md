@@ -50,7 +50,7 @@ These are proved, for any number of phrases, any length, any misses and any orde
 | 4 | A missed phrase's next repeat has the longest answering time. If it's the next prompt, it starts 15s after the miss's prompt, or as soon after that as the screen is free. | How many other prompts go first is only tested. A late miss may not come back. |
 | 5 | A phrase that was said gets a longer level's gap and less time, up to the last level, and really waits at least as long as it just did. No repeat starts before its level's gap has passed. | |
 | 6 | The poster, which is the middle of the screen, has the situation and the seconds left for all of the answering time, and the call only for the 4s after that. During a rest it has no phrase. | The proof ends at the words that are handed over to be drawn. Their layout, the large digits and the rest of the screen are only tested. |
-| 7 | The poster's phrase is the one that a miss is booked against. A Space that's read during a repeat marks it, once the repeat has been judged to fit and unless the terminal is judged frozen. Nothing else marks a miss, and a repeat that has never fitted can't be marked. No key or lapse of time loses a miss. A report is written only once the last miss is recorded, from a count of each phrase's misses that matches the record. | The report's text, with the marks in order, is only tested. So is its being saved and printed on every way out, and which repeat a Space marks during a freeze. |
+| 7 | The poster's phrase is the one that a miss is booked against. A Space that's read during a repeat marks it, once the repeat has been judged to fit and unless the terminal is judged frozen. Nothing else marks a miss, and a repeat that has never fitted can't be marked. No key or lapse of time loses a miss. A report is written only once the last miss is recorded, from a count of each phrase's misses that matches the record. | The report's text, with the marks in order, is only tested. So is its being saved and printed on every way out, which repeat a Space marks during a freeze, and that no other part of the view changes which repeat counts as having fitted. |
 
 The tests cover where those proofs stop:
 - The schedule is compared with a plain model, which checks which of the prompts that fit goes next.

@@ -21,7 +21,7 @@ pub data App {
   last_drawn: Prompt? = none,
 }
 
-// This runs again after every key or timer, so change the state only inside a handler, such as
+// This runs again after every key or timer, so change the session only inside a handler, such as
 // `if ui.is_pressed(…)` or `if ui.every(…)`. While `is_frozen`, what's drawn isn't reaching the
 // player.
 pub fn show(edit app: App, phrases: Deck, is_frozen: Bool) {
