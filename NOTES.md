@@ -1,13 +1,7 @@
 # Notes
 
 ## Open questions
-- **How many are a phrase's "first repeats"?** The spec doesn't say. They are two.
-- **Who gets the last minutes, a missed phrase or a new phrase's first repeats?** The first repeats do, since they were the condition for introducing it. So a phrase that's missed in about the last minute may not come back. The report then lists it as still being missed.
-- **May a few hard phrases take over the session?** The lowest level always goes first, so three phrases that are missed every time fill it. Phrases that were going well then wait up to the end, however overdue, and the report calls them never missed. Letting a long overdue repeat go first would stretch a missed phrase's 15s.
-- **Should the report be saved as the session goes?** It's written at the end, so a power cut or an outright kill loses it, and a report file that can't be written isn't noticed until then. The alternative is a draft that's saved at each prompt.
 - **Can a situation begin with a shirt number?** `#9 is unmarked | ¡Al nueve!` is a comment, and is skipped without a word. The alternative is that a comment needs a space after its `#`.
-- **Should one session carry on from the last?** The spec speaks of one session, so each starts afresh from the top of the file. The tutor chooses what's practiced by reordering the file.
-- **May q cut off a prompt that's paused?** The spec says that prompts are never cut off. I take that to bind the program and not the player, so it may: a player who has paused has often left the bike. Otherwise it would have to start the clock again.
 
 ## Rules that must always hold
 1. I'm never shown two prompts at once.
@@ -19,6 +13,9 @@
 7. My tutor gets every miss that I marked, against the right phrase, however I end the session.
 
 ## Other rules
+- A phrase's first repeats are two, and they outrank a late miss. So a phrase that's missed in about the last minute may not come back, and the report then lists it as still being missed.
+- The lowest level goes first even when a few hard phrases fill the session. Phrases that were going well may then wait up to the end, however overdue.
+- Each session starts afresh from the top of the file. The tutor chooses what's practiced by reordering it.
 - The room for first repeats is judged on the safe side, so a phrase that could just have been squeezed into the last three minutes may be left out.
 - A session ends as soon as nothing more fits, which can be minutes early with few phrases. Rests aren't filled with extra repeats, since that would shorten the gaps.
 - Space does nothing during an introduction or a rest, or for a repeat that hasn't been on the screen yet. A miss can't be taken back, and doesn't shorten its prompt. It can be marked during a pause.
@@ -27,7 +24,7 @@
 - During a rest or a pause, q ends the session at once. Pausing cancels an earlier q.
 - Only the player's second q, a q during a pause, Ctrl-C, a signal or a closed terminal can cut a prompt short. That prompt is left out of the report, unless it was marked as missed.
 - Keys that are typed while the terminal takes no output act once it does again. A connection that buffers the output, as ssh does, hides a freeze until its buffer is full.
-- A session that's stopped before anything is recorded leaves no report. Nor does one that's killed outright or loses power, since the report is written at the end.
+- A session that's stopped before anything is recorded leaves no report. No draft is saved along the way, so a power cut or an outright kill may lose the report.
 - A report is never added to the file of phrases. One that can't be saved, or whose file is kept locked for 2s, is still printed.
 - A bad line stops the program before the session starts, and is named by its number. A phrase can't contain `|`. Runs of spaces become one, and invisible control characters are dropped, as is anything invisible at the start of a line.
 - The longest session is a day, since the whole of it is planned again at each miss.
