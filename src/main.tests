@@ -30,7 +30,7 @@ fn screen(program: HostProcess) -> Text {
 // Starts the program on a terminal, and waits for its first screen.
 fn launch(arguments: Str) -> HostProcess {
   program = start_command(arguments, has_terminal: true)
-  expect becomes_true(1s, () => screen(program).contains("2 phrases"))
+  expect becomes_true(1s, () => screen(program).contains("READY"))
   program
 }
 
@@ -53,6 +53,43 @@ test "a file that can't be used is explained" with scenarios {
       exit_code: 2,
       stderr: "drill: can't read the phrases: \"gone.txt\": no such file or folder\n",
     }
+  })
+}
+
+test "a phrase that begins with a shirt number is drilled and reported" with scenarios {
+  with_files(() => {
+    write_file("shirts.txt", "#9 is unmarked | ¡Al nueve!\nMan on | ¡Cuidado!\n")
+    program = launch("shirts.txt")
+    expect screen(program).contains("0 of 2 phrases")
+    program.type_text(" ")
+    _ = tasks.sleep(1s)
+    expect screen(program).contains("#9 is unmarked") and screen(program).contains("¡Al nueve!")
+
+    program.type_text("q")
+    expect program.wait_for_exit(8s) == 0
+    saved = read_file("drill-reports.txt") else panic("there's no report")
+    expect saved.contains("Introduced, but not asked\n  ¡Al nueve!  (#9 is unmarked)\n")
+    expect saved.contains("Not reached\n  ¡Cuidado!  (Man on)\n")
+  })
+}
+
+test "any other line that begins with # is a comment" with scenarios {
+  with_files(() => {
+    comments = "#\n#Defending\n#Man on | ¡Cuidado!\n# 9 is free | ¡Libre!\n##9 is free | ¡Libre!\n"
+    write_file("shirts.txt", "{comments}  #10 wants it | ¡Al diez!\n")
+    program = launch("shirts.txt")
+    expect screen(program).contains("0 of 1 phrase ")
+    program.type_text(" ")
+    expect becomes_true(1s, () => screen(program).contains("#10 wants it"))
+  })
+}
+
+test "a shirt number with no call is a bad line" with scenarios {
+  with_files(() => {
+    write_file("shirts.txt", "Man on | ¡Cuidado!\n#10 wants it\n")
+    program = start_command("shirts.txt", has_terminal: true)
+    expect program.wait_for_exit(1s) == 2 and program.stdout().is_empty()
+    expect program.stderr().contains("line 2: expected a situation, a | and a call")
   })
 }
 
