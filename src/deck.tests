@@ -50,3 +50,76 @@ test "the joiners that spell a word are kept" {
   call = each("می\u{200c}روم", "ශ්\u{200d}රී", "⚽\u{fe0f}")
   expect parse("a | {call}")[0].call == call
 }
+
+type Digit = Int where 0 <= it <= 9
+type Opening = word | number | shirt_number(Digit)
+type Remark = bare | spaced | word | doubled
+
+// What the tutor meant by a line.
+type Line = blank | comment(Remark, has_call: Bool) | phrase(Opening) | forgotten_call(Opening)
+
+// How a line is indented.
+table Margin | text: Str {
+  flush      | ""
+  spaces     | "  "
+  tab        | "\t"
+  invisible  | "\u{feff}"
+}
+
+fn situation_on(number: Int, opening: Opening) -> Text {
+  match opening {
+    :word => "Mark #{number}"
+    :number => "{number} against one"
+    :shirt_number(digit) => "#{digit}{number} is free"
+  }
+}
+
+fn written(line: Line, number: Int) -> Text {
+  match line {
+    :blank => ""
+    :comment(remark, has_call) => {
+      words = match remark {
+        :bare => "#"
+        :spaced => "# {number} is free"
+        :word => "#Defending"
+        :doubled => "##{number}"
+      }
+
+      if has_call { "{words}| Call" } else { words }
+    }
+    :phrase(opening) => "{situation_on(number, opening)} | Call {number}"
+    :forgotten_call(opening) => situation_on(number, opening)
+  }
+}
+
+test "each line is taken, refused by its number, or skipped, as the tutor meant it" (
+  lines: List<(Margin, Line)>,
+) {
+  var text = "", phrases = List<Phrase>(), first_bad: Int? = none
+  for index, (margin, line) in lines {
+    number = index + 1
+    text += "{margin.text}{written(line, number)}\n"
+    if line is :forgotten_call(_) and first_bad is none { first_bad = number }
+    if line is :phrase(opening) {
+      phrases.push(Phrase { situation: situation_on(number, opening), call: "Call {number}" })
+    }
+  }
+
+  if first_bad is some(number) {
+    expect parse(text) fails :bad_line(refused, :no_bar) and refused == number
+  } else if phrases.is_empty() {
+    expect parse(text) fails :no_phrases
+  } else {
+    expect parse(text) == phrases
+  }
+}
+
+test "of all characters, only 0 to 9 keep a # from beginning a comment" {
+  var text = ""
+  for code in 0..0x110000 {
+    char = Char.of(u32(code)) else continue
+    if char != '\n' { text += "#{char} | Call\n" }
+  }
+
+  expect parse(text).map(phrase => phrase.situation) == List.filled_by(10, digit => "#{digit}")
+}
