@@ -1,7 +1,7 @@
 # Notes
 
 ## Open questions
-- **Can a situation begin with a shirt number?** `#9 is unmarked | ¡Al nueve!` is a comment, and is skipped without a word. The alternative is that a comment needs a space after its `#`.
+None.
 
 ## Rules that must always hold
 1. I'm never shown two prompts at once.
@@ -11,6 +11,7 @@
 5. A phrase that I get right waits longer and gives me less time, until it's at the last level. It never comes back early.
 6. I don't see the call until my time to answer is up.
 7. My tutor gets every miss that I marked, against the right phrase, however I end the session.
+8. Every line of my file is taken as a phrase, refused by its number, or skipped as blank or as a comment. A comment begins with a `#` that isn't followed directly by a digit, 0 to 9.
 
 ## Other rules
 - A phrase's first repeats are two, and they outrank a late miss. So a phrase that's missed in about the last minute may not come back, and the report then lists it as still being missed.
@@ -26,6 +27,6 @@
 - Keys that are typed while the terminal takes no output act once it does again. A connection that buffers the output, as ssh does, hides a freeze until its buffer is full.
 - A session that's stopped before anything is recorded leaves no report. No draft is saved along the way, so a power cut or an outright kill may lose the report.
 - A report is never added to the file of phrases. One that can't be saved, or whose file is kept locked for 2s, is still printed.
-- A bad line stops the program before the session starts, and is named by its number. A phrase can't contain `|`. Runs of spaces become one, and invisible control characters are dropped, as is anything invisible at the start of a line.
+- A bad line stops the program before the session starts, and is named by its number. A phrase can't contain `|`. Runs of spaces become one, and invisible control characters are dropped, as is anything invisible at the start of a line. Only then is a line judged to be a comment. Any other invisible character, such as a zero-width space, is kept, so one between a `#` and its digit makes a comment.
 - The longest session is a day, since the whole of it is planned again at each miss.
 - The exit code is 0 after a session, 1 if the terminal or the report failed, 2 for a bad option or file, and 130 after Ctrl-C.

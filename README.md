@@ -18,6 +18,9 @@ Write a UTF-8 text file with a phrase on each line. They are introduced from the
     # Lines like this one are skipped, and so are blank ones.
     An opponent is closing in behind your teammate | ¡Cuidado, atrás!
     Your teammate has the ball and nobody is near | ¡Solo!
+    #9 is unmarked | ¡Al nueve!
+
+A `#` that's followed directly by a digit is a shirt number, and its line is read like any other. So a comment that starts with a digit needs a space after its `#`, as in `# 10 calls for defenders`.
 
 The report is printed at the end, and added to drill-reports.txt in the current folder, or to the file that `--report` names. It gives each phrase's answers in order, starting with those that are still being missed.
 

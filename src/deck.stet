@@ -28,13 +28,16 @@ pub fn parse(text: Str) -> Deck {
   var phrases = List<Phrase>()
   for index, raw_line in text.lines() {
     line = printable(from_first_visible(raw_line))
-    if line.is_empty() or line.starts_with("#") { continue }
+    if line.is_empty() or is_comment(line) { continue }
     phrases.push(parse_phrase(line) catch fault { fail Error.bad_line(index + 1, fault) })
   }
 
   if phrases.is_empty() { fail Error.no_phrases }
   phrases
 }
+
+// A # that's followed directly by a digit is a shirt number.
+fn is_comment(line: Str) -> Bool { line.starts_with("#") and line.get(1) is not some('0'..='9') }
 
 fn parse_phrase(line: Str) -> Phrase {
   (situation, some(call)) = line.cut('|') else fail Fault.no_bar

@@ -51,6 +51,11 @@ test "the joiners that spell a word are kept" {
   expect parse("a | {call}")[0].call == call
 }
 
+// Pasted right-to-left text has such marks around its numbers.
+test "a character that's dropped doesn't come between a # and its digit" {
+  expect parse("#\u{200e}9 is free | b")[0].situation == "#9 is free"
+}
+
 type Digit = Int where 0 <= it <= 9
 type Opening = word | number | shirt_number(Digit)
 type Remark = bare | spaced | word | doubled
