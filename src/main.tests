@@ -199,9 +199,60 @@ test "two sessions that end together both add to the earlier reports" with scena
   })
 }
 
+// Every name on the disk, with its kind and size.
+fn disk_listing() -> List<Text> {
+  io.walk(".", _ => true).map(entry => "{entry.name} {entry.stat.kind} {entry.stat.size}")
+}
+
+test "a report file that can't be written is refused before the first screen" with scenarios {
+  with_files(() => {
+    (option, message) = each(
+      ("--report no/dir/r.txt", "\"no/dir/r.txt\": no such file or folder"),
+      ("--report .", "\".\": it's a folder"),
+      ("", "\"drill-reports.txt\": it's a folder"),
+    )
+
+    io.make_folders("drill-reports.txt")
+    before = disk_listing()
+    program = start_command("calls.txt {option}", has_terminal: true)
+    expect program.wait_for_exit(1s) == 2 and program.stdout().is_empty()
+    expect program.stderr() == "drill: can't use the report's file: {message}\n"
+    expect disk_listing() == before
+  })
+}
+
+test "quitting before the start leaves the report's folder as it was" with scenarios {
+  with_files(() => {
+    io.make_folders("out")
+    earlier: Text? = each(none, some(""), some("Last week\n"), some("No last newline"))
+    if earlier is some(text) { write_file("out/r.txt", text) }
+    before = io.list("out")
+    program = launch("calls.txt --report out/r.txt")
+    program.type_text("q")
+    expect program.wait_for_exit(1s) == 0
+    expect io.list("out") == before and read_file("out/r.txt") == earlier
+  })
+}
+
+test "the report is printed if its folder is removed once the first screen is up" with scenarios {
+  with_files(() => {
+    io.make_folders("out")
+    program = launch("calls.txt --report out/r.txt")
+    io.remove("out")
+    program.type_text(" ")
+    _ = tasks.sleep(1s)
+    program.type_text("q")
+    expect program.wait_for_exit(6s) is none
+    expect program.wait_for_exit(2s) == 1
+    expect program.stdout().contains("Introduced, but not asked\n  ¡Atrás!  (Opponent behind)\n")
+  })
+}
+
 test "a report that can't be saved is still printed" with scenarios {
   with_files(() => {
+    io.make_folders("gone")
     program = launch_and_miss("calls.txt --report gone/out.txt")
+    io.remove("gone")
     program.type_text("qq")
     expect program.wait_for_exit(1s) == 1
     expect program.stderr().contains("can't save the report")
