@@ -12,6 +12,7 @@ None.
 6. I don't see the call until my time to answer is up.
 7. My tutor gets every miss that I marked, against the right phrase, however I end the session.
 8. Every line of my file is taken as a phrase, refused by its number, or skipped as blank or as a comment. A comment begins with a `#` that isn't followed directly by a digit, 0 to 9.
+9. Checking my report file never changes or loses an earlier report.
 
 ## Other rules
 - A phrase's first repeats are two, and they outrank a late miss. So a phrase that's missed in about the last minute may not come back, and the report then lists it as still being missed.
@@ -26,7 +27,9 @@ None.
 - Only the player's second q, a q during a pause, Ctrl-C, a signal or a closed terminal can cut a prompt short. That prompt is left out of the report, unless it was marked as missed.
 - Keys that are typed while the terminal takes no output act once it does again. A connection that buffers the output, as ssh does, hides a freeze until its buffer is full.
 - A session that's stopped before anything is recorded leaves no report. No draft is saved along the way, so a power cut or an outright kill may lose the report.
-- A report is never added to the file of phrases. One that can't be saved, or whose file is kept locked for 2s, is still printed.
+- A report is never added to the file of phrases. One that can't be saved at the end, or whose file is then kept locked for 2s, is still printed.
+- A report file that may be written but not read is refused too, and so is a named pipe, since a report can't be added to either. A stream such as /dev/stderr will do. Free space isn't checked.
+- If the report file doesn't exist yet, the check makes a hidden file beside it for a moment. An outright kill just then can leave that behind.
 - A bad line stops the program before the session starts, and is named by its number. A phrase can't contain `|`. Runs of spaces become one, and invisible control characters are dropped, as is anything invisible at the start of a line. Only then is a line judged to be a comment. Any other invisible character, such as a zero-width space, is kept, so one between a `#` and its digit makes a comment.
 - The longest session is a day, since the whole of it is planned again at each miss.
 - The exit code is 0 after a session, 1 if the terminal or the report failed, 2 for a bad option or file, and 130 after Ctrl-C.

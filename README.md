@@ -28,6 +28,8 @@ The report is printed at the end, and added to drill-reports.txt in the current 
       ¡Solo!  (Your teammate has the ball and nobody is near)
           ✗ ✓ ✓   missed 1 of 3, now 5s to answer
 
+A report file that can't be written is refused before the first screen, with the reason: its folder is missing, it's a folder, or writing isn't permitted. One that's only locked is accepted. The file isn't created until there's a report to put in it.
+
 ## The schedule
 A new phrase is shown with its call for 7s. A repeat counts down, and then shows the call for 4s. Every prompt ends with a blank second, in which a late Space still counts.
 

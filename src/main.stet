@@ -72,6 +72,29 @@ fn date_now() -> Text {
   local.format("%Y-%m-%d %H:%M %Z", Clock.now())
 }
 
+// Gives up a save that was begun only to see whether it's possible.
+type Abandoned {}
+
+// Fails if a report couldn't be added to this file. One that's only locked may be free by then.
+fn check_writable(path: Path) {
+  // Earlier reports are left alone: this adds no bytes to a file, and finishes no save.
+  claim never uses files except [files.read, io.save_with, io.open_to_write, io.append_lines]
+  claim before io.open_to_write(_, create, _) { not create }
+  claim before io.append_lines(_, lines, header, _) { lines.is_empty() and header.is_empty() }
+  claim io.save_with never returned _
+
+  match io.stat(path)?.kind {
+    // To create the file and then remove it could take another session's report with it.
+    none => io.save_with(path, _ => fail Abandoned {}) catch Abandoned(_) {}
+    some(:file) => {
+      file = io.open_to_write(path, create: false) catch io.Error { reason: :busy, .. } { return }
+      _ = file.read_exact(0, 1)  // Adding a report takes permission to read, too.
+    }
+    // This fails for a folder or a pipe, but a stream such as /dev/stderr will do.
+    some(_) => io.append_lines(path, "", wait: 0s)
+  }
+}
+
 data Report { text: Text, is_saved: Bool }
 
 // Ends the session however far it got, and saves its report, if anything was recorded.
@@ -101,6 +124,10 @@ fn main() -> u8 {
 
   if is_phrase_file {
     return io.report(2, "drill: the report can't go in the file of phrases")
+  }
+
+  check_writable(report_path) catch e {
+    return io.report(2, "drill: can't use the report's file: {e}")
   }
 
   date = date_now()

@@ -1,5 +1,6 @@
 // These tests run the real main on a simulated machine, where waiting takes no time.
 import file_details
+import system { FakeDisk }
 import tasks
 import extra/tui
 import server/scenarios {
@@ -308,6 +309,15 @@ test "a ride starts just if its report can be saved, and the check changes nothi
     earlier = if occupant is :nothing | :link_to_nothing { "" } else { "Last week\n" }
     expect io.read_text(path).starts_with("{earlier}Phrase drill, ")
   })
+}
+
+// A file on a network share can be locked in this way.
+test "a report file that's too busy to open is accepted"
+    with Fs, Disk, FileInfo, FileControl = FakeDisk.new() {
+  io.save("r.txt", "Last week\n")
+  Disk.open.answer_next(:failed(:busy))
+  check_writable("r.txt")
+  expect Disk.open called
 }
 
 test "sessions that start as another saves the first report don't lose it" with scenarios {
