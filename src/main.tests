@@ -555,3 +555,47 @@ test "in a small window, Space marks only the repeat that the player last saw" w
 test "no prompt goes by or is marked unseen while the terminal is frozen" with scenarios {
   ride([(48, :pause), (each(2, 16, 21), each(Action.freeze, Action.miss_in_freeze))], "", :q)
 }
+
+// One's first repeat ends with a blank second, and Two's comes straight after. The terminal freezes
+// 0.4s into that blank, so the frame that first has Two is held up from 0.6s into the freeze.
+// Returns the report.
+fn ride_with_space_in_freeze(before_space: Duration, after_space: Duration) -> Text {
+  write_file("three.txt", "One | Uno\nTwo | Dos\nThree | Tres\n")
+  program = launch("three.txt --minutes 5")
+  program.type_text(" ")
+  _ = tasks.sleep(34500ms)
+  expect screen(program).contains("Uno")
+  while screen(program).contains("Uno") { _ = tasks.sleep(10ms) }
+  _ = tasks.sleep(400ms)
+
+  ScrollLock.set(true)
+  _ = tasks.sleep(before_space)
+  program.type_text(" ")
+  _ = tasks.sleep(after_space)
+  expect not screen(program).contains("Two")
+  ScrollLock.set(false)
+
+  _ = tasks.sleep(2s)
+  expect screen(program).contains("Two") and not screen(program).contains("Dos")
+  program.type_text("q")
+  expect program.wait_for_exit(12s) == 0
+  read_file("drill-reports.txt") else panic("there's no report")
+}
+
+const two_was_said = "  Dos  (Two)\n      ✓   missed 0 of 1"
+
+test "Space in a short freeze doesn't mark the repeat that the freeze hides" with scenarios {
+  with_files(() => {
+    // The shortest of these holds the frame up for 0.3s.
+    saved = ride_with_space_in_freeze(each(1200ms, 700ms), each(1s, 200ms, 500ms, 4s))
+    expect saved.cut_text("Never missed\n").1 is some(listed) and listed.contains(two_was_said)
+  })
+}
+
+test "Space in a freeze still marks the repeat whose blank isn't over" with scenarios {
+  with_files(() => {
+    saved = ride_with_space_in_freeze(300ms, each(100ms, 2s))
+    expect saved.contains("Still being missed\n  Uno  (One)\n      ✗ ")
+    expect saved.contains("Never missed\n{two_was_said}")
+  })
+}
