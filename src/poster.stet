@@ -136,6 +136,14 @@ pub fn Poster.fits(self, columns: Size, rows: Size) -> Bool {
 }
 
 pub fn Poster.draw(self, edit frame: Frame) {
+  // If the words fit, every row is placed wholly inside the frame, large digits and all.
+  claim before Frame.put_row(target, column, line, runs) {
+    not @fits(old frame.columns, old frame.rows)
+      or (0 <= column
+        and column + tui.row_width(runs) <= target.columns
+        and 0 <= line < target.rows)
+  }
+
   var rows = @spacious(frame.columns)
   if not is_within(rows, frame.columns, frame.rows) { rows = @compact(frame.columns) }
 

@@ -216,6 +216,29 @@ test "the large digits count down a rest and a repeat, second by second" {
   }
 }
 
+test "a countdown is in ordinary type if the large digits don't fit" {
+  var bike = Bike.new((22, 24))
+  bike.phrases = [Phrase { situation: "a", call: "b" }]
+  shown = bike.ride(" ", 9500ms)
+  expect shown.contains("KEEP PEDALING 0:14 ") and not shown.contains("█")
+}
+
+// Large, "0:14" is 26 columns wide and "5" is 6. The screen has a margin of 1 on each side.
+test "at every width, a countdown is whole, and is large just if there's room" {
+  (time, countdown, needed) = each((9500ms, "0:14", 28), (25s, "5", 8))
+  for columns in 6..=50 {
+    var bike = Bike.new((columns, 24), situation: "a")
+    _ = bike.ride(" ")
+    wait(edit bike.app.session, time)
+    shown = bike.look()
+    if columns >= needed {
+      expect has_large(shown, countdown)
+    } else {
+      expect shown.lines().any(line => line.trim() == countdown) and not shown.contains("█")
+    }
+  }
+}
+
 test "a miss rearranges the timeline at once" {
   var bike = Bike.new((62, 24))
 
