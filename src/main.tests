@@ -116,6 +116,10 @@ test "a session runs to its end with no key but the first" with scenarios {
   })
 }
 
+test "a session lasts 20 minutes by default" with scenarios {
+  with_files(() => { expect screen(launch("calls.txt")).contains(" 20:00 left") })
+}
+
 test "a length that's out of range is refused" with scenarios {
   with_files(() => {
     result = run_command("calls.txt --minutes {each(-1, 1, 1441)}")
