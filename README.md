@@ -50,18 +50,20 @@ These are proved, for any number of phrases, any length, any misses and any orde
 | Rule | What's proved | Where the proof stops |
 |-|-|-|
 | 1 | Prompts never overlap. | |
-| 2 | Each prompt ends within the session. It appears with none of its time used, and stays until the session's clock reaches its end, unless it's stopped. The only one of those keys that stops it is a q after another q or in a pause. The clock never runs ahead of the time that passed, or by more than a quarter of a second at once. It stands still while the session is paused, while the prompt is judged too large for the window, and while the terminal is judged frozen. | Time is measured in beats, as NOTES.md says. It's only tested that a prompt which is judged to fit is really drawn whole, that a freeze is noticed, and that no other part of the view moves the clock. Ctrl-C and signals end the session from outside. |
+| 2 | Each prompt ends within the session. It appears with none of its time used, and stays until the session's clock reaches its end, unless it's stopped. The only one of those keys that stops it is a q after another q or in a pause. The clock never runs ahead of the time that passed, or by more than a quarter of a second at once. It stands still while the session is paused, while the prompt is judged too large for the window, and while the terminal is judged frozen. If a poster's words fit the area that it's given, each row that's drawn is placed wholly inside it, large digits included. | Time is measured in beats, as NOTES.md says. It's only tested that the area is as large as it was judged to be, that the rows have all of the text and are all drawn, that a freeze is noticed, and that no other part of the view moves the clock. Ctrl-C and signals end the session from outside. |
 | 3 | In a session that runs to its end, every phrase that was introduced has been asked at least twice. A session of two minutes or more begins by introducing a phrase. | That later phrases are introduced when there's room is only tested. |
 | 4 | A missed phrase's next repeat has the longest answering time. If it's the next prompt, it starts 15s after the miss's prompt, or as soon after that as the screen is free. | How many other prompts go first is only tested. A late miss may not come back. |
 | 5 | A phrase that was said gets a longer level's gap and less time, up to the last level, and really waits at least as long as it just did. No repeat starts before its level's gap has passed. | |
 | 6 | The poster, which is the middle of the screen, has the situation and the seconds left for all of the answering time, and the call only for the 4s after that. During a rest it has no phrase. | The proof ends at the words that are handed over to be drawn. Their layout, the large digits and the rest of the screen are only tested. |
 | 7 | The poster's phrase is the one that a miss is booked against. A Space that's read during a repeat marks it, once the repeat has been judged to fit and unless the terminal is judged frozen. Nothing else marks a miss, and a repeat that has never fitted can't be marked. No key or lapse of time loses a miss. A report is written only once the last miss is recorded, from a count of each phrase's misses that matches the record. | The report's text, with the marks in order, is only tested. So is its being saved and printed on every way out, which repeat a Space marks during a freeze, and that no other part of the view changes which repeat counts as having fitted. |
+| 9 | The check of the report file passes no bytes to be added to it, never finishes a save, and has no call that removes, renames or cuts a file. | That the library's calls then leave the disk as it was is only tested. So is which files are refused. |
 
 The tests cover where those proofs stop:
 - The schedule is compared with a plain model, which checks which of the prompts that fit goes next.
 - A player who sees only the terminal rides the whole program in simulation, with generated misses, pauses, small windows, freezes and ways of ending. The saved report has to match their own notes.
 - The screen is read back at many sizes, and each large digit is compared with a picture.
-- Reading the phrases, the options and the timeline are only tested, and scripts ride, freeze and suspend the built program in real time.
+- Each kind of report file is tried in folders with and without permission, and while another session saves.
+- Reading the phrases (rule 8), the options and the timeline are only tested, and scripts ride, freeze and suspend the built program in real time.
 
 Nothing is proved about panics. Indexes and arithmetic that aren't proved safe are checked at run time.
 

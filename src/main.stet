@@ -77,7 +77,7 @@ type Abandoned {}
 
 // Fails if a report couldn't be added to this file. One that's only locked may be free by then.
 fn check_writable(path: Path) {
-  // Earlier reports are left alone: this adds no bytes to a file, and finishes no save.
+  // Earlier reports are left alone: this passes no bytes to be added, and finishes no save.
   claim never uses files except [files.read, io.save_with, io.open_to_write, io.append_lines]
   claim before io.open_to_write(_, create, _) { not create }
   claim before io.append_lines(_, lines, header, _) { lines.is_empty() and header.is_empty() }
