@@ -1,6 +1,6 @@
 // The run of prompts in one session. There's no clock here: a drill moves a whole prompt at a time.
 import ./pace { Answer, Level, Prompt }
-import ./planner { Bounds, Card }
+import ./planner { Bounds, Cards }
 
 // A prompt that's over. An introduction asks nothing, so its answer is ignored.
 pub data Turn { prompt: Prompt, answer: Answer }
@@ -8,7 +8,7 @@ pub data Turn { prompt: Prompt, answer: Answer }
 pub type Drill {
   pub readonly bounds: Bounds,
   pub readonly turns: List<Turn>,
-  pub readonly cards: List<Card>,
+  pub readonly cards: Cards,
   // The prompt that's on the screen or is being waited for. It's none once nothing more fits.
   pub readonly current: Prompt?,
 }
@@ -54,7 +54,7 @@ pub type Drill {
       and card.last_end == last.prompt.end()
       and if last.answer is :said { card.gap >= last_wait(@turns, phrase) } else { card.gap == 15s }
   }
-  claim every turn in @turns { turn.prompt.phrase < @cards.size }
+  claim every turn in @turns { @cards.has(turn.prompt.phrase) }
   claim every phrase, card in @cards { card.owed == max(2 - times_asked(@turns, phrase), 0) }
   claim if @current is some(next) {
     planner.is_candidate(@cards, next, 0s, @bounds) and planner.fits(@cards, next, @bounds.length)
@@ -96,7 +96,7 @@ pub fn Drill.new(bounds: Bounds) -> Drill {
     result.current == some(Prompt { phrase: 0, kind: :introduction, start: 0s })
   }
 
-  Drill { bounds, turns: [], cards: [], current: planner.next_prompt([], 0s, bounds) }
+  Drill { bounds, turns: [], cards: Map(), current: planner.next_prompt(Map(), 0s, bounds) }
 }
 
 // Records the answer to the current prompt, and chooses the next.

@@ -1,12 +1,14 @@
 // Chooses the next prompt from where each phrase stands.
 import ./pace { Answer, Kind, Level, Prompt }
 
-// Where an introduced phrase stands. A list of cards is in the deck's order, and ends at the first
-// phrase that hasn't been introduced.
+// Where a phrase stands, once it has been shown.
 pub data Card { level: Level, last_end: Duration, gap: Duration, owed: Owed }
   where gap >= level.gap and (owed < first_repeats or level is :first)
 
 pub fn Card.due(self) -> Duration { @last_end + @gap }
+
+// The phrases that have been shown, by their position in the deck and in the order that they came.
+pub type Cards = Map<Size, Card>
 
 // Introducing a phrase promises the player this many repeats of it.
 pub const first_repeats = 2
@@ -20,15 +22,15 @@ pub data Bounds { length: Length, phrase_count: Size }
 pub type Length = Duration where 0s <= it <= 24h
 
 // Returns the cards as they are once this prompt has been answered.
-pub fn after(cards: [Card], prompt: Prompt, answer: Answer) -> List<Card> {
+pub fn after(cards: Cards, prompt: Prompt, answer: Answer) -> Cards {
   var changed = copy cards
   if prompt.kind is :introduction {
-    changed.push(Card {
+    changed[prompt.phrase] = Card {
       level: :first,
       last_end: prompt.end(),
       gap: Level.first.gap,
       owed: first_repeats,
-    })
+    }
   } else {
     changed[prompt.phrase] = cards[prompt.phrase].repeated(prompt, answer)
   }
@@ -48,7 +50,7 @@ fn Card.repeated(self, prompt: Prompt, answer: Answer) -> Card {
 }
 
 // Returns the prompt to give when the screen comes free at `now`, or none if the session is over.
-pub fn next_prompt(cards: [Card], now: Duration, bounds: Bounds) -> Prompt? {
+pub fn next_prompt(cards: Cards, now: Duration, bounds: Bounds) -> Prompt? {
   claim if result is some(prompt) {
     is_candidate(cards, prompt, now, bounds) and fits(cards, prompt, bounds.length)
   }
@@ -60,7 +62,7 @@ pub fn next_prompt(cards: [Card], now: Duration, bounds: Bounds) -> Prompt? {
 
   // The session isn't over while a repeat is owed.
   claim if result is none and now >= 0s and has_room(cards, now, bounds.length) {
-    every card in cards { card.owed == 0 }
+    every _, card in cards { card.owed == 0 }
   }
 
   // While there's room, the owed repeat that's due first can be given without using up anyone's.
@@ -68,15 +70,15 @@ pub fn next_prompt(cards: [Card], now: Duration, bounds: Bounds) -> Prompt? {
     fits(cards, repeat_of(cards, phrase, now), bounds.length)
   }
 
-  allowed = candidates(cards, now, bounds).filter(prompt => fits(cards, prompt, bounds.length))
-  allowed.min_by(prompt => (prompt.start, rank(prompt), due(cards, prompt)))
+  repeat = next_repeat(cards, now, bounds.length)
+  if repeat?.start == now { repeat } else { next_introduction(cards, now, bounds) else repeat }
 }
 
-// Either the next new phrase, or a repeat at its card's level that isn't early.
-pub spec fn is_candidate(cards: [Card], prompt: Prompt, now: Duration, bounds: Bounds) -> Bool {
+// Either a new phrase, or a repeat at its card's level that isn't early.
+pub spec fn is_candidate(cards: Cards, prompt: Prompt, now: Duration, bounds: Bounds) -> Bool {
   prompt.start >= now and match prompt.kind {
-    :introduction => prompt.phrase == cards.size < bounds.phrase_count
-    :repeat(level) => prompt.phrase < cards.size
+    :introduction => prompt.phrase < bounds.phrase_count and not cards.has(prompt.phrase)
+    :repeat(level) => cards.has(prompt.phrase)
       and level == cards[prompt.phrase].level
       and prompt.start >= cards[prompt.phrase].due()
   }
@@ -84,19 +86,19 @@ pub spec fn is_candidate(cards: [Card], prompt: Prompt, now: Duration, bounds: B
 
 // A prompt fits if it's over by the end, and leaves room for every repeat that's then owed. Saying
 // the call leads to a longer gap than missing it, so that's the answer to allow for.
-pub fn fits(cards: [Card], prompt: Prompt, length: Duration) -> Bool {
+pub fn fits(cards: Cards, prompt: Prompt, length: Duration) -> Bool {
   prompt.end() <= length and has_room(after(cards, prompt, :said), prompt.end(), length)
 }
 
 // Whether the owed repeats are sure to be over by `length`, whichever of them are missed. A phrase
 // can be held up only by its own gaps and by owed repeats, so it allows for all of both, and takes
 // each repeat to be as long as one can be.
-pub fn has_room(cards: [Card], now: Duration, length: Duration) -> Bool {
-  owed = cards.sum(card => card.owed)
+pub fn has_room(cards: Cards, now: Duration, length: Duration) -> Bool {
+  owed = cards.values().sum(card => card.owed)
   if owed == 0 { return true }  // This is most of a long session, and saves a pass over the cards.
 
   owed_time = longest_repeat * owed
-  cards.all(card => card.owed == 0 or latest_finish(card, now, owed_time) <= length)
+  cards.all((_, card) => card.owed == 0 or latest_finish(card, now, owed_time) <= length)
 }
 
 const longest_repeat = Kind.repeat(:first).length()
@@ -112,50 +114,42 @@ fn latest_finish(card: Card, now: Duration, owed_time: Duration) -> Duration {
 }
 
 // Of the phrases that are owed a repeat, the one that's due first.
-spec fn first_owed(cards: [Card]) -> Int? {
+spec fn first_owed(cards: Cards) -> Size? {
   claim match result {
-    none => every card in cards { card.owed == 0 }
+    none => every _, card in cards { card.owed == 0 }
     some(phrase) => is_first_owed(cards, phrase)
   }
 
-  last = try cards.last()
-  earlier = first_owed(cards[..cards.size - 1])
-  if last.owed == 0 or (earlier is some(phrase) and cards[phrase].due() <= last.due()) {
-    earlier
-  } else {
-    cards.size - 1
-  }
+  cards.keys().filter(phrase => cards[phrase].owed > 0).min_by(phrase => cards[phrase].due())
 }
 
-spec fn is_first_owed(cards: [Card], phrase: Int) -> Bool {
-  0 <= phrase < cards.size
+spec fn is_first_owed(cards: Cards, phrase: Size) -> Bool {
+  cards.has(phrase)
     and cards[phrase].owed > 0
-    and every card in cards { card.owed == 0 or cards[phrase].due() <= card.due() }
+    and every _, card in cards { card.owed == 0 or cards[phrase].due() <= card.due() }
 }
 
-// Each phrase that could be next, at the earliest time that it could start.
-fn candidates(cards: [Card], now: Duration, bounds: Bounds) -> List<Prompt> {
-  var prompts = List.filled_by(cards.size, phrase => repeat_of(cards, phrase, now))
-  if cards.size < bounds.phrase_count {
-    prompts.push(Prompt { phrase: cards.size, kind: :introduction, start: now })
-  }
-
-  prompts
+// Of the repeats that fit, the one that can start first. A short gap suffers most from a delay, so
+// low levels go first among those that are due.
+fn next_repeat(cards: Cards, now: Duration, length: Duration) -> Prompt? {
+  cards
+    .map((phrase, card) => (max(now, card.due()), Int(card.level), card.due(), phrase))
+    .sorted()
+    .map(((_, _, _, phrase)) => repeat_of(cards, phrase, now))
+    .first_where(prompt => fits(cards, prompt, length))
 }
 
-fn repeat_of(cards: [Card], phrase: Size, now: Duration) -> Prompt {
+fn repeat_of(cards: Cards, phrase: Size, now: Duration) -> Prompt {
   Prompt { phrase, kind: :repeat(cards[phrase].level), start: max(now, cards[phrase].due()) }
 }
 
-// Orders the prompts that could start at the same time. A short gap suffers most from a delay, so
-// low levels go first, and a new phrase waits until nothing is due.
-fn rank(prompt: Prompt) -> Int {
-  match prompt.kind {
-    :repeat(level) => Int(level)
-    :introduction => Level.all.size
+// The introduction of the deck's first new phrase, if it fits.
+fn next_introduction(cards: Cards, now: Duration, bounds: Bounds) -> Prompt? {
+  for phrase in 0..bounds.phrase_count {
+    if cards.has(phrase) { continue }
+    prompt = Prompt { phrase, kind: :introduction, start: now }
+    return if fits(cards, prompt, bounds.length) { prompt } else { none }
   }
-}
 
-fn due(cards: [Card], prompt: Prompt) -> Duration {
-  if prompt.kind is :introduction { prompt.start } else { cards[prompt.phrase].due() }
+  none
 }

@@ -5,8 +5,9 @@ import ./drill { Drill, Turn }
 import ./pace { Answer, Level }
 import ./session { Session }
 
-// How one introduced phrase went. `level` is the one that its next repeat would have.
-data Outcome { phrase: Phrase, answers: List<Answer>, level: Level }
+// How a phrase that was shown went. `at` is its position in the deck, and `level` is the one that
+// its next repeat would have.
+data Outcome { at: Size, phrase: Phrase, answers: List<Answer>, level: Level }
 
 table Group    | title: Str {
   still_missed | "Still being missed"
@@ -27,16 +28,20 @@ fn Outcome.group(self) -> Group {
 
 fn outcomes(drill: Drill, phrases: Deck) -> List<Outcome> {
   // Every phrase that was shown is listed, with as many misses as were recorded against it.
-  claim every turn in drill.turns { turn.prompt.phrase < result.size }
-  claim every at, outcome in result {
-    outcome.phrase == phrases.get(at)
-      and outcome.misses() == drill.turns.count(turn => is_miss_of(turn, at))
+  claim every turn in drill.turns {
+    any outcome in result { outcome.at == turn.prompt.phrase }
   }
 
-  List.filled_by(drill.cards.size, at => {
+  claim every outcome in result {
+    outcome.phrase == phrases.get(outcome.at)
+      and outcome.misses() == drill.turns.count(turn => is_miss_of(turn, outcome.at))
+  }
+
+  drill.cards.keys().sorted().map(at => {
     repeats =
       drill.turns.filter(turn => turn.prompt.phrase == at and turn.prompt.kind is :repeat(_))
     Outcome {
+      at,
       phrase: phrases[at],
       answers: repeats.map(turn => turn.answer),
       level: drill.cards[at].level,
@@ -59,7 +64,8 @@ pub fn write(session: Session, phrases: Deck, date: Str) -> Text {
     text += section(group.title, members.map(outcome => describe(outcome)))
   }
 
-  text + section("Not reached", phrases[introduced.size..].map(phrase => name(phrase)))
+  unseen = List.filled_by(phrases.size, at => at).filter(at => not session.drill.cards.has(at))
+  text + section("Not reached", unseen.map(at => name(phrases[at])))
 }
 
 fn summary(session: Session, introduced: [Outcome]) -> Text {
