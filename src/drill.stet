@@ -24,15 +24,23 @@ pub type Drill {
   claim every turn in @turns { is_inside(turn.prompt, @bounds) }
   claim if @current is some(next) { is_inside(next, @bounds) }
 
-  // **First repeats.** When the drill is over, every phrase that was shown has been asked twice.
+  // **First repeats.** When the drill is over, every new phrase that was shown has been asked
+  // twice, however many were carried.
   claim if @current is none {
-    every turn in @turns { times_asked(@turns, turn.prompt.phrase) >= 2 }
+    every turn in @turns {
+      @bounds.carried.has(turn.prompt.phrase) or times_asked(@turns, turn.prompt.phrase) >= 2
+    }
   }
 
-  // **Spacing.** A prompt's level and earliest start follow from its phrase's last turn.
+  // **Spacing.** A prompt's level and earliest start follow from its phrase's last turn. Before
+  // that, a carried phrase has its saved level, and only a new one is introduced.
   claim if @current is some(next) {
     match last_turn(@turns, next.phrase) {
-      none => next.kind is :introduction
+      none => if @bounds.carried.get(next.phrase) is some(saved) {
+        next.kind == :repeat(saved)
+      } else {
+        next.kind is :introduction
+      }
       some(last) => next.kind == :repeat(level_after(last))
         and next.start >= last.prompt.end() + level_after(last).gap
     }
@@ -55,7 +63,10 @@ pub type Drill {
       and if last.answer is :said { card.gap >= last_wait(@turns, phrase) } else { card.gap == 15s }
   }
   claim every turn in @turns { @cards.has(turn.prompt.phrase) }
-  claim every phrase, card in @cards { card.owed == max(2 - times_asked(@turns, phrase), 0) }
+  claim every phrase, card in @cards {
+    card.owed
+      == if @bounds.carried.has(phrase) { 0 } else { max(2 - times_asked(@turns, phrase), 0) }
+  }
   claim if @current is some(next) {
     planner.is_candidate(@cards, next, 0s, @bounds) and planner.fits(@cards, next, @bounds.length)
   }
@@ -93,7 +104,11 @@ spec fn level_after(turn: Turn) -> Level {
 pub fn Drill.new(bounds: Bounds) -> Drill {
   claim result.bounds == bounds and result.turns.is_empty()
   claim if bounds.length >= 2m and bounds.phrase_count > 0 {
-    result.current == some(Prompt { phrase: 0, kind: :introduction, start: 0s })
+    if bounds.carried.is_empty() {
+      result.current == some(Prompt { phrase: 0, kind: :introduction, start: 0s })
+    } else {
+      result.current is some(first) and first.start == 0s and bounds.carried.has(first.phrase)
+    }
   }
 
   Drill { bounds, turns: [], cards: Map(), current: planner.next_prompt(Map(), 0s, bounds) }

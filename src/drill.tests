@@ -1,8 +1,14 @@
 import ./pace { Kind }
+import ./planner { Carried }
 
 // Plays a whole session. The answers are used in turn, and after the last every call is said.
-fn play(length: Duration, phrase_count: Size, answers: [Answer] = []) -> List<Turn> {
-  var drill = Drill.new(Bounds { length, phrase_count })
+fn play(
+  length: Duration,
+  phrase_count: Size,
+  answers: [Answer] = [],
+  carried: Carried = Map(),
+) -> List<Turn> {
+  var drill = Drill.new(Bounds { length, phrase_count, carried })
   while drill.current is not none { drill.advance(answers.get(drill.turns.size) else :said) }
   drill.turns
 }
@@ -107,4 +113,35 @@ test "until the last minutes, a missed phrase is back within a minute" (answers:
       else panic("it never came back")
     expect next.prompt.kind == :repeat(:first) and next.prompt.start <= turn.prompt.end() + 1m
   }
+}
+
+test "carried phrases come lowest level first, and every fourth is a new one" {
+  carried: Carried = Map.of_pairs([(4, :fourth), (0, :last), (3, :first), (1, :fourth), (5, :last)])
+  turns = play(5m, 7, [], carried)[..8]
+  expect turns.map(turn => turn.prompt.phrase) == [3, 4, 1, 2, 0, 3, 2, 5]
+  expect timetable(turns) == [
+    (0, :repeat(:first)),
+    (12, :repeat(:fourth)),
+    (21, :repeat(:fourth)),
+    (30, :introduction),
+    (38, :repeat(:last)),
+    (45, :repeat(:second)),
+    (56, :repeat(:first)),
+    (68, :repeat(:last)),
+  ]
+}
+
+test "a carried phrase that's missed starts again from the first level" {
+  expect timetable(play(2m, 1, [:missed], Map.of_pairs([(0, :last)])))
+    == [(0, :repeat(:last)), (22, :repeat(:first)), (64, :repeat(:second))]
+}
+
+test "however many phrases are carried, every new one that's introduced is asked twice" (
+  seconds: Seconds,
+  levels: List<Level>,
+  answers: List<Answer>,
+) {
+  carried: Carried = Map.of_pairs(List.filled_by(levels.size, at => (2 * at, levels[at])))
+  turns = play(1s * seconds, 2 * levels.size + 1, answers, carried)
+  expect_first_repeats(turns.filter(turn => turn.prompt.phrase % 2 == 1))
 }

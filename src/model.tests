@@ -1,7 +1,8 @@
 // A slow, plain version of the schedule, written from README.md in whole seconds. It works
 // everything out afresh from the history, and shares no code with the planner.
 import ./drill { Drill }
-import ./planner { Bounds }
+import ./pace { Level }
+import ./planner { Bounds, Carried }
 
 const gaps = [15, 30, 60, 120, 240, 480]
 
@@ -12,20 +13,21 @@ fn Entry.end(self) -> Int {
   @start + if @level is some(level) { 7 - level + 4 + 1 } else { 7 + 1 }
 }
 
-data Standing { level: Int, last_end: Int, due: Int, owed: Int }
+data Standing { phrase: Int, level: Int, last_end: Int, due: Int, owed: Int }
 
 fn standing(history: [Entry], phrase: Int) -> Standing {
   own = history.filter(entry => entry.phrase == phrase)
-  repeats = own.size - 1
-  last = own[repeats]
+  later = own.size - 1
+  last = own[later]
   level = if last.level is some(asked_at) and not last.is_missed { min(asked_at + 1, 5) } else { 0 }
   var gap = gaps[level]
-  if repeats >= 1 and not last.is_missed { gap = max(gap, last.start - own[repeats - 1].end()) }
-  Standing { level, last_end: last.end(), due: last.end() + gap, owed: max(2 - repeats, 0) }
+  if later >= 1 and not last.is_missed { gap = max(gap, last.start - own[later - 1].end()) }
+  owed = if own[0].level is none { max(2 - later, 0) } else { 0 }
+  Standing { phrase, level, last_end: last.end(), due: last.end() + gap, owed }
 }
 
 fn standings(history: [Entry]) -> List<Standing> {
-  List.filled_by(history.count(entry => entry.level is none), phrase => standing(history, phrase))
+  Set.of(history.map(entry => entry.phrase)).map(phrase => standing(history, phrase))
 }
 
 fn fits(history: [Entry], entry: Entry, length: Int) -> Bool {
@@ -38,36 +40,54 @@ fn fits(history: [Entry], entry: Entry, length: Int) -> Bool {
   })
 }
 
+// A line of the progress file.
+data Saved { phrase: Int, level: Int }
+
+// The first prompts of the phrases that haven't been shown, in the order to try them.
+fn newcomers(history: [Entry], phrase_count: Int, saved: [Saved]) -> List<Entry> {
+  var shown = Set<Int>(), brought_in = 0
+  for entry in history {
+    if shown.add(entry.phrase) {
+      brought_in = if entry.level is none { 0 } else { brought_in + 1 }
+    }
+  }
+
+  carried = saved
+    .filter(line => not shown.has(line.phrase))
+    .sorted_by(line => line.level)
+    .map(line => Entry { phrase: line.phrase, level: line.level, start: 0 })
+  new = List
+    .filled_by(phrase_count, phrase => Entry { phrase, level: none, start: 0 })
+    .filter(entry => not shown.has(entry.phrase) and saved.all(line => line.phrase != entry.phrase))
+    .first_items(1)
+  if brought_in >= 3 { new + carried } else { carried + new }
+}
+
 // Goes forward a second at a time, until something is due and fits.
-fn next_entry(history: [Entry], length: Int, phrase_count: Int) -> Entry? {
-  known = standings(history)
-  order = List
-    .filled_by(known.size, phrase => phrase)
-    .sorted_by(phrase => (known[phrase].level, known[phrase].due))
+fn next_entry(history: [Entry], length: Int, phrase_count: Int, saved: [Saved]) -> Entry? {
+  known = standings(history).sorted_by(shown => (shown.level, shown.due, shown.phrase))
+  others = newcomers(history, phrase_count, saved)
   for start in (history.last()?.end() else 0)..length {
-    for phrase in order {
-      entry = Entry { phrase, level: known[phrase].level, start }
-      if known[phrase].due <= start and fits(history, entry, length) { return entry }
+    for shown in known {
+      entry = Entry { phrase: shown.phrase, level: shown.level, start }
+      if shown.due <= start and fits(history, entry, length) { return entry }
     }
 
-    entry = Entry { phrase: known.size, level: none, start }
-    if known.size < phrase_count and fits(history, entry, length) { return entry }
+    for other in others {
+      entry = Entry { ..other, start }
+      if fits(history, entry, length) { return entry }
+    }
   }
 
   none
 }
 
-type Seconds = Int where 120 <= it <= 1200
-type PhraseCount = Int where 1 <= it <= 12
-
 // The pattern of misses repeats, so that it reaches the end of the session.
-test "the drill agrees with a plain model" (
-  length: Seconds,
-  phrase_count: PhraseCount,
-  pattern: List<Bool>,
-) {
-  var drill = Drill.new(Bounds { length: 1s * length, phrase_count }), history = List<Entry>()
-  while next_entry(history, length, phrase_count) is some(entry) {
+fn compare(length: Int, phrase_count: Size, carried: Carried, pattern: [Bool]) {
+  saved = carried.map((phrase, level) => Saved { phrase, level: Int(level) })
+  var drill = Drill.new(Bounds { length: 1s * length, phrase_count, carried })
+  var history = List<Entry>()
+  while next_entry(history, length, phrase_count, saved) is some(entry) {
     prompt = drill.current else panic("the drill ended before the model")
     level: Int? = if prompt.kind is :repeat(asked_at) { Int(asked_at) } else { none }
     expect (prompt.phrase, level, prompt.start, prompt.end())
@@ -79,4 +99,36 @@ test "the drill agrees with a plain model" (
   }
 
   expect drill.current is none
+}
+
+type Seconds = Int where 120 <= it <= 1200
+type PhraseCount = Int where 1 <= it <= 12
+
+test "the drill agrees with a plain model" (
+  length: Seconds,
+  phrase_count: PhraseCount,
+  pattern: List<Bool>,
+) {
+  compare(length, phrase_count, Map(), pattern)
+}
+
+type DeckSize = Int where 1 <= it <= 24
+
+test "the drill agrees with the model when phrases are carried" (
+  length: Seconds,
+  phrase_count: DeckSize,
+  lines: List<(u8, Level)>,
+  pattern: List<Bool>,
+) {
+  carried: Carried = Map.of(lines, ((at, level)) => (Int(at) % phrase_count, level))
+  compare(length, phrase_count, carried, pattern)
+}
+
+// Here the time runs out with both kinds still waiting, which generated sessions seldom reach.
+test "the drill agrees with the model at every second that a crowded session can end" {
+  lowest = each(0, 2, 4)
+  carried: Carried =
+    Map.of_pairs(List.filled_by(20, at => (23 - at, Level.all[lowest + at % (6 - lowest)])))
+  pattern: List<Bool> = each([], [false, false, true])
+  for length in 120..240 { compare(length, 24, carried, pattern) }
 }

@@ -16,26 +16,38 @@ pub const first_repeats = 2
 // How many of a phrase's first repeats are still to come.
 pub type Owed = Int where 0 <= it <= first_repeats
 
+// A new phrase gets its turn once this many carried ones have been brought in.
+const carried_per_new = 3
+
+// The saved levels of the phrases that are known from earlier rides, by their position in the deck
+// and in the order of the progress file.
+pub type Carried = Map<Size, Level>
+
 // What a session has to work with.
-pub data Bounds { length: Length, phrase_count: Size }
+pub data Bounds { length: Length, phrase_count: Size, carried: Carried = Map() }
 
 pub type Length = Duration where 0s <= it <= 24h
 
 // Returns the cards as they are once this prompt has been answered.
 pub fn after(cards: Cards, prompt: Prompt, answer: Answer) -> Cards {
   var changed = copy cards
-  if prompt.kind is :introduction {
-    changed[prompt.phrase] = Card {
-      level: :first,
-      last_end: prompt.end(),
-      gap: Level.first.gap,
-      owed: first_repeats,
-    }
+  changed[prompt.phrase] = if cards.get(prompt.phrase) is some(card) {
+    card.repeated(prompt, answer)
   } else {
-    changed[prompt.phrase] = cards[prompt.phrase].repeated(prompt, answer)
+    first_card(prompt, answer)
   }
 
   changed
+}
+
+// A phrase whose first prompt is a repeat was carried. It's owed nothing, and has waited no time.
+fn first_card(prompt: Prompt, answer: Answer) -> Card {
+  (level, owed): (Level, Owed) = match prompt.kind {
+    :introduction => (:first, first_repeats)
+    :repeat(saved) => (saved.after(answer), 0)
+  }
+
+  Card { level, last_end: prompt.end(), gap: level.gap, owed }
 }
 
 fn Card.repeated(self, prompt: Prompt, answer: Answer) -> Card {
@@ -55,9 +67,9 @@ pub fn next_prompt(cards: Cards, now: Duration, bounds: Bounds) -> Prompt? {
     is_candidate(cards, prompt, now, bounds) and fits(cards, prompt, bounds.length)
   }
 
-  // A repeat starts as soon as it's due and the screen is free.
-  claim if result is some(prompt) and prompt.kind is :repeat(_) {
-    prompt.start == max(now, cards[prompt.phrase].due())
+  // A prompt starts as soon as it's due and the screen is free.
+  claim if result is some(prompt) {
+    prompt.start == if cards.get(prompt.phrase) is some(card) { max(now, card.due()) } else { now }
   }
 
   // The session isn't over while a repeat is owed.
@@ -71,16 +83,16 @@ pub fn next_prompt(cards: Cards, now: Duration, bounds: Bounds) -> Prompt? {
   }
 
   repeat = next_repeat(cards, now, bounds.length)
-  if repeat?.start == now { repeat } else { next_introduction(cards, now, bounds) else repeat }
+  if repeat?.start == now { repeat } else { next_unseen(cards, now, bounds) else repeat }
 }
 
-// Either a new phrase, or a repeat at its card's level that isn't early.
+// A repeat at its card's level that isn't early, or at a carried phrase's saved level, or else the
+// introduction of a new phrase.
 pub spec fn is_candidate(cards: Cards, prompt: Prompt, now: Duration, bounds: Bounds) -> Bool {
-  prompt.start >= now and match prompt.kind {
-    :introduction => prompt.phrase < bounds.phrase_count and not cards.has(prompt.phrase)
-    :repeat(level) => cards.has(prompt.phrase)
-      and level == cards[prompt.phrase].level
-      and prompt.start >= cards[prompt.phrase].due()
+  prompt.start >= now and match (cards.get(prompt.phrase), bounds.carried.get(prompt.phrase)) {
+    (some(card), _) => prompt.kind == :repeat(card.level) and prompt.start >= card.due()
+    (none, some(saved)) => prompt.kind == :repeat(saved)
+    (none, none) => prompt.kind is :introduction and prompt.phrase < bounds.phrase_count
   }
 }
 
@@ -143,10 +155,34 @@ fn repeat_of(cards: Cards, phrase: Size, now: Duration) -> Prompt {
   Prompt { phrase, kind: :repeat(cards[phrase].level), start: max(now, cards[phrase].due()) }
 }
 
+// The first prompt of a phrase that hasn't been shown, if one fits now.
+fn next_unseen(cards: Cards, now: Duration, bounds: Bounds) -> Prompt? {
+  latest = cards.keys().last_items(carried_per_new)
+  if latest.count(phrase => bounds.carried.has(phrase)) == carried_per_new {
+    next_introduction(cards, now, bounds) else next_carried(cards, now, bounds)
+  } else {
+    next_carried(cards, now, bounds) else next_introduction(cards, now, bounds)
+  }
+}
+
+// Of the carried phrases that fit, the lowest level, and then the earliest in the progress file.
+fn next_carried(cards: Cards, now: Duration, bounds: Bounds) -> Prompt? {
+  for level in Level.all {
+    for phrase, saved in bounds.carried {
+      if saved != level or cards.has(phrase) { continue }
+      prompt = Prompt { phrase, kind: :repeat(level), start: now }
+      if fits(cards, prompt, bounds.length) { return prompt }
+      break  // The others of this level take just as long.
+    }
+  }
+
+  none
+}
+
 // The introduction of the deck's first new phrase, if it fits.
 fn next_introduction(cards: Cards, now: Duration, bounds: Bounds) -> Prompt? {
   for phrase in 0..bounds.phrase_count {
-    if cards.has(phrase) { continue }
+    if cards.has(phrase) or bounds.carried.has(phrase) { continue }
     prompt = Prompt { phrase, kind: :introduction, start: now }
     return if fits(cards, prompt, bounds.length) { prompt } else { none }
   }
