@@ -26,6 +26,8 @@ pub type Carried = Map<Size, Level>
 // What a session has to work with.
 pub data Bounds { length: Length, phrase_count: Size, carried: Carried = Map() }
 
+pub fn Bounds.new_count(self) -> Int { @phrase_count - @carried.size }
+
 pub type Length = Duration where 0s <= it <= 24h
 
 // Returns the cards as they are once this prompt has been answered.

@@ -5,9 +5,9 @@ import ./drill { Drill, Turn }
 import ./pace { Answer, Level }
 import ./session { Session }
 
-// How a phrase that was shown went. `at` is its position in the deck, and `level` is the one that
-// its next repeat would have.
-data Outcome { at: Size, phrase: Phrase, answers: List<Answer>, level: Level }
+// How a phrase that was shown went. `at` is its position in the deck, `saved` is the level that it
+// was carried at, and `level` is the one that its next repeat would have.
+data Outcome { at: Size, phrase: Phrase, answers: List<Answer>, saved: Level?, level: Level }
 
 table Group    | title: Str {
   still_missed | "Still being missed"
@@ -44,6 +44,7 @@ fn outcomes(drill: Drill, phrases: Deck) -> List<Outcome> {
       at,
       phrase: phrases[at],
       answers: repeats.map(turn => turn.answer),
+      saved: drill.bounds.carried.get(at),
       level: drill.cards[at].level,
     }
   })
@@ -57,24 +58,35 @@ pub fn write(session: Session, phrases: Deck, date: Str) -> Text {
   // Until then, the last prompt may have a miss that isn't among the turns.
   proved require session.status is :over
 
-  introduced = outcomes(session.drill, phrases).sorted_by(outcome => -outcome.misses())
-  var text = "Phrase drill, {date}\n" + summary(session, introduced)
+  shown = outcomes(session.drill, phrases).sorted_by(outcome => -outcome.misses())
+  var text = "Phrase drill, {date}\n" + summary(session, shown)
   for group in Group.all {
-    members = introduced.filter(outcome => outcome.group() == group)
+    members = shown.filter(outcome => outcome.group() == group)
     text += section(group.title, members.map(outcome => describe(outcome)))
   }
 
   unseen = List.filled_by(phrases.size, at => at).filter(at => not session.drill.cards.has(at))
-  text + section("Not reached", unseen.map(at => name(phrases[at])))
+  carried = unseen.filter(at => session.drill.bounds.carried.has(at))
+  new = unseen.filter(at => not session.drill.bounds.carried.has(at))
+  text
+    + section("Carried, but not asked", carried.map(at => name(phrases[at])))
+    + section("Not reached", new.map(at => name(phrases[at])))
 }
 
-fn summary(session: Session, introduced: [Outcome]) -> Text {
+fn summary(session: Session, shown: [Outcome]) -> Text {
   bounds = session.drill.bounds
-  repeats = introduced.sum(outcome => outcome.answers.size)
+  repeats = shown.sum(outcome => outcome.answers.size)
+  asked = shown.count(outcome => outcome.saved is not none)
+  carried_line = if bounds.carried.is_empty() {
+    ""
+  } else {
+    "Carried:  {asked} of {bounds.carried.size} asked\n"
+  }
+
   """
     Time:     {clock_text.minutes_and_seconds(session.clock)} of {clock_text.minutes_and_seconds(bounds.length)}
-    Phrases:  {introduced.size} of {bounds.phrase_count} introduced
-    Repeats:  {repeats} asked, {introduced.sum(outcome => outcome.misses())} marked as missed
+    Phrases:  {shown.size - asked} of {bounds.new_count()} introduced
+    {carried_line}Repeats:  {repeats} asked, {shown.sum(outcome => outcome.misses())} marked as missed
 
     """
 }
@@ -89,5 +101,6 @@ fn describe(outcome: Outcome) -> Text {
   if outcome.answers.is_empty() { return name(outcome.phrase) }
   marks = outcome.answers.map(answer => if answer is :missed { "✗" } else { "✓" }).join(" ")
   tally = "missed {outcome.misses()} of {outcome.answers.size}"
-  name(outcome.phrase) + "      {marks}   {tally}, now {outcome.level.answer_time} to answer\n"
+  was = if outcome.saved is some(level) { "was {level.answer_time}, " } else { "" }
+  name(outcome.phrase) + "      {marks}   {tally}, {was}now {outcome.level.answer_time} to answer\n"
 }

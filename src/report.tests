@@ -1,4 +1,4 @@
-import ./planner { Bounds }
+import ./planner { Bounds, Carried }
 import ./helpers { started, wait }
 
 fn deck_of(size: Int) -> Deck {
@@ -6,8 +6,8 @@ fn deck_of(size: Int) -> Deck {
 }
 
 // Marks a miss at each of these seconds, and stops at `end`.
-fn ridden(phrase_count: Size, misses: [Int], end: Duration) -> Session {
-  var session = started(phrase_count)
+fn ridden(phrase_count: Size, misses: [Int], end: Duration, carried: Carried = Map()) -> Session {
+  var session = started(phrase_count, carried)
   for second in misses {
     wait(edit session, 1s * second - session.clock)
     session.mark_miss()
@@ -84,4 +84,38 @@ test "a long session's report has every answer of every phrase" (pattern: List<B
     expect text.count(name_line) == 1
     if not row.is_empty() { expect text.contains("{name_line}      {row}  missed") }
   }
+}
+
+test "carried phrases are counted apart, and ties keep the deck's order" {
+  // Phrases 5, 3 and 1 are asked at 0s, 11s and 21s, 2 is introduced at 30s, and 6 is stopped.
+  carried: Carried = Map.of_pairs([(6, :last), (5, :second), (3, :third), (1, :fourth), (0, :last)])
+  expected = """
+    Phrase drill, today
+    Time:     0:40 of 5:00
+    Phrases:  1 of 2 introduced
+    Carried:  3 of 5 asked
+    Repeats:  3 asked, 1 marked as missed
+
+    Still being missed
+      call 1  (situation 1)
+          ✗   missed 1 of 1, was 4s, now 7s to answer
+
+    Never missed
+      call 3  (situation 3)
+          ✓   missed 0 of 1, was 5s, now 4s to answer
+      call 5  (situation 5)
+          ✓   missed 0 of 1, was 6s, now 5s to answer
+
+    Introduced, but not asked
+      call 2  (situation 2)
+
+    Carried, but not asked
+      call 0  (situation 0)
+      call 6  (situation 6)
+
+    Not reached
+      call 4  (situation 4)
+
+    """
+  expect write(ridden(7, [22], 40s, carried), deck_of(7), "today") == expected
 }
