@@ -27,7 +27,7 @@ Error is Shown {
 pub fn parse(text: Str) -> Deck {
   var phrases = List<Phrase>()
   for index, raw_line in text.lines() {
-    line = printable(from_first_visible(raw_line))
+    line = cleaned(raw_line)
     if line.is_empty() or is_comment(line) { continue }
     phrases.push(parse_phrase(line) catch fault { fail Error.bad_line(index + 1, fault) })
   }
@@ -39,13 +39,16 @@ pub fn parse(text: Str) -> Deck {
 // A # that's followed directly by a digit is a shirt number.
 fn is_comment(line: Str) -> Bool { line.starts_with("#") and line.get(1) is not some('0'..='9') }
 
-fn parse_phrase(line: Str) -> Phrase {
+// The line has to have been cleaned.
+pub fn parse_phrase(line: Str) -> Phrase {
   (situation, some(call)) = line.cut('|') else fail Fault.no_bar
   if call.has('|') { fail Fault.extra_bar }
   if situation.is_empty() { fail Fault.no_situation }
   if from_first_visible(call).is_empty() { fail Fault.no_call }
   Phrase { situation: situation.trim(), call: call.trim() }
 }
+
+pub fn cleaned(line: Str) -> Text { printable(from_first_visible(line)) }
 
 // Leaves one space between words, and drops the invisible characters that would control a terminal.
 // They come with pasted text, and a tutor who was asked to remove one couldn't find it.

@@ -1,0 +1,67 @@
+import unicode
+
+fn entries(saved: Progress) -> List<(Text, Text, Level)> {
+  saved.map((phrase, level) => (phrase.situation, phrase.call, level))
+}
+
+test "lines keep their order and are cleaned, and blank ones are skipped" {
+  text =
+    "\u{feff}6|Man \t on|¡Cuidado!\r\n\n \u{200b}\n 1 | \u{200b}#9 is free |\u{200f} ¡Al nueve!"
+  expect entries(parse(text))
+    == [("Man on", "¡Cuidado!", :last), ("#9 is free", "¡Al nueve!", :first)]
+}
+
+test "an empty file has no progress" { expect parse(each("", "\n", "\u{feff}")).is_empty() }
+
+test "the levels are numbered from 1 to 6" {
+  number = each(1..=6)
+  line = "{number} | One | Uno\n"
+  expect parse(line).value_at(0).answer_time == 1s * (8 - number) and write(parse(line)) == line
+}
+
+test "a line with a bad level is refused with its number" {
+  level = each("0", "7", "-1", "+3", "3.0", "3 4", "", "three", "# 3", "99999999999999999999")
+  expect parse("3 | One | Uno\n\n{level} | Two | Dos") fails BadLine {
+    number: 3,
+    fault: :bad_level,
+  }
+}
+
+test "a line with a part too few or too many is refused" {
+  line = each("3", "# Ana", "3 | One", "3 | | Uno", "3 | One | \u{200b}", "3 | One | Uno | Un")
+  expect parse(line) fails BadLine { number: 1, fault: :bad_parts }
+}
+
+test "a phrase that's listed twice is refused by the later line" {
+  expect parse("3 | One | Uno\n\n4|One|Uno") fails BadLine { number: 3, fault: :listed_twice }
+  expect parse("3 | One | Uno\n3 | One | Un\n3 | one | Uno").size == 3
+}
+
+fn expect_read_back(phrases: Deck, level: Level) {
+  saved = Map.of(phrases, phrase => (phrase, level))
+  expect entries(parse(write(saved))) == entries(saved)
+}
+
+test "any phrase of a deck is read back as it was saved" (
+  situation: Text,
+  call: Text,
+  level: Level,
+) {
+  expect_read_back(deck.parse("{situation}a|{call}b") catch _ { return }, level)
+}
+
+test "a phrase is read back with any unseen character at its edges" {
+  for code in 0..0x110000 {
+    char = Char.of(u32(code)) else continue
+    is_unseen = char.is_space() or char.is_unsafe_to_print() or unicode.is_default_ignorable(char)
+    if not is_unseen or char == '\n' { continue }
+    edge = "{char} {char}"
+    expect_read_back(deck.parse("{edge}a{edge}|{edge}b{edge}\n{char}c{char}|{char}d{char}"), :third)
+  }
+}
+
+test "a phrase is carried if a line has its situation and its call" {
+  saved = parse("6 | Two | Dos\n2 | Gone | Ido\n5 | Three | Trés\n4|One|Uno")
+  known = carried(saved, deck.parse("One | Uno\nTwo | Dos\nThree | Tres"))
+  expect known.into_list() == [(1, :last), (0, :fourth)]
+}
