@@ -13,23 +13,26 @@ pub table Fault | message: LogLine {
   no_call       | "there's no call after the |"
 }
 
-pub type Error = bad_line(number: Int, fault: Fault) | no_phrases
+pub type Error = bad_line(number: Int, fault: Fault) | listed_twice(number: Int) | no_phrases
 
 Error is Shown {
   fn text(self) -> LogLine {
     match self {
       :bad_line(number, fault) => "line {number}: {fault.message}"
+      :listed_twice(number) => "line {number}: this phrase is listed twice"
       :no_phrases => "the file has no phrases"
     }
   }
 }
 
-pub fn parse(text: Str) -> Deck {
-  var phrases = List<Phrase>()
+pub fn parse(text: Str, allows_duplicates: Bool = true) -> Deck {
+  var phrases = List<Phrase>(), seen = Set<Phrase>()
   for index, raw_line in text.lines() {
     line = cleaned(raw_line)
     if line.is_empty() or is_comment(line) { continue }
-    phrases.push(parse_phrase(line) catch fault { fail Error.bad_line(index + 1, fault) })
+    phrase = parse_phrase(line) catch fault { fail Error.bad_line(index + 1, fault) }
+    if not allows_duplicates and not seen.add(phrase) { fail Error.listed_twice(index + 1) }
+    phrases.push(phrase)
   }
 
   if phrases.is_empty() { fail Error.no_phrases }

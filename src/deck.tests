@@ -19,6 +19,12 @@ test "a bad line is refused with its number" {
   expect parse("a | \u{7}") fails :bad_line(1, :no_call)
 }
 
+test "a phrase that's listed twice is refused only on request" {
+  text = "a | b\n# Again\na | c\na|b"
+  expect parse(text).size == 3
+  expect parse(text, allows_duplicates: false) fails :listed_twice(4)
+}
+
 test "a file with no phrases is refused" { expect parse(each("", "# a | b\n")) fails :no_phrases }
 
 test "whatever is read is safe to print" (situation: Text, call: Text) {

@@ -1,7 +1,8 @@
-// drill PHRASES [--minutes N] [--report FILE]
+// drill PHRASES [--minutes N] [--report FILE] [--progress FILE]
 //
 // Prompts a player with the tutor's phrases, and then prints a report and adds it to a file.
 import cli
+import file_details
 import io
 import screen_io { ScreenIo }
 import system
@@ -10,7 +11,8 @@ import zone
 import extra/term_ui as ui
 import ./deck { Deck }
 import ./display { Display, Output, WatchedScreen }
-import ./planner { Bounds }
+import ./planner { Bounds, Carried }
+import ./progress { Progress }
 import ./report
 import ./session { Session }
 import ./view { App }
@@ -20,10 +22,11 @@ data Options {
   phrases: cli.File,
   minutes: Minutes = 20,  // how long the session lasts
   report: cli.File?,      // the file to add the report to (drill-reports.txt by default)
+  progress: cli.File?,    // the file that remembers each phrase's level between rides
 }
 
 Options is cli.Cli {
-  phrases as "PHRASES", minutes as "-m --minutes", report as "-r --report"
+  phrases as "PHRASES", minutes as "-m --minutes", report as "-r --report", progress as "--progress"
 }
 
 // One minute is too short for a phrase and its first repeats.
@@ -95,6 +98,60 @@ fn check_writable(path: Path) {
   }
 }
 
+// Why progress can't be kept with a file, when the disk isn't at fault.
+data Unusable { path: Text, reason: LogLine }
+
+Unusable is Shown {
+  fn text(self) -> LogLine { "\"{system.unquoted_line(@path)}\": {@reason}" }
+}
+
+// `contents` is none if the file is missing.
+fn parse_progress(path: Path, contents: [u8]?) -> Progress {
+  bytes = contents else return Progress()
+  text = bytes.utf8() else fail io.error(path, :not_utf8)
+  progress.parse(text) catch e { fail Unusable { path: path.display(), reason: "{e}" } }
+}
+
+// Whether two paths lead to one file, or would once it was created.
+fn is_same_place(first: Path, second: Path) -> Bool {
+  if io.stat(first) is not none or io.stat(second) is not none {
+    return io.is_same_file(first, second)
+  }
+
+  // The links are resolved only to compare where they lead.
+  (one, other) = (file_details.resolve_link(first), file_details.resolve_link(second))
+  io.is_within(one, other) and io.is_within(other, one)
+}
+
+// Fails unless progress can be read from this file, and saved to it. One that another session is
+// saving will be free by then.
+fn load_progress(path: Path, phrases_path: Path, report_path: Path) -> Progress {
+  // Nothing is changed: this finishes no save.
+  claim never uses files except [files.read, io.update, io.save_with]
+  claim io.update never returned _
+  claim io.save_with never returned _
+
+  if is_same_place(path, phrases_path) {
+    fail Unusable { path: path.display(), reason: "it's also the file of phrases" }
+  }
+
+  if is_same_place(path, report_path) {
+    fail Unusable { path: path.display(), reason: "it's also the report's file" }
+  }
+
+  // A save has to take its turn at the file, and then replace it.
+  {
+    io.update(path, wait: 0s, _ => fail Abandoned {}) catch Abandoned(_) {}
+  } catch io.Error { reason: :busy, .. } {}
+
+  {
+    io.save_with(path, _ => fail Abandoned {}) catch Abandoned(_) {}
+  } catch io.Error { reason: :busy, .. } {}
+
+  contents = io.read(path) catch io.Error { reason: :missing, .. } { return Progress() }
+  parse_progress(path, contents)
+}
+
 data Report { text: Text, is_saved: Bool }
 
 // Ends the session however far it got, and saves its report, if anything was recorded.
@@ -113,12 +170,22 @@ fn save_report(edit session: Session, phrases: Deck, date: Str, path: Path) -> R
 
 fn main() -> u8 {
   options = cli.read<Options>("drill") catch e { return cli.report(e) }
-  phrases = deck.parse(io.read_text(options.phrases.path())) catch e {
+  phrases_path = options.phrases.path()
+  progress_path = options.progress?.path()
+  phrases = deck.parse(
+    io.read_text(phrases_path),
+    allows_duplicates: progress_path is none,
+  ) catch e {
+    if e is deck.Error(:listed_twice(_)) {
+      reason = Unusable { path: phrases_path.display(), reason: "{e}" }
+      return io.report(2, "drill: can't keep progress for these phrases: {reason}")
+    }
+
     return io.report(2, "drill: can't read the phrases: {e}")
   }
 
   report_path: Path = options.report?.path() else "drill-reports.txt"
-  is_phrase_file = io.is_same_file(report_path, options.phrases.path()) catch e {
+  is_phrase_file = io.is_same_file(report_path, phrases_path) catch e {
     return io.report(2, "drill: can't use the report's file: {e}")
   }
 
@@ -130,9 +197,18 @@ fn main() -> u8 {
     return io.report(2, "drill: can't use the report's file: {e}")
   }
 
+  var carried = Carried()
+  if progress_path is some(path) {
+    saved = load_progress(path, phrases_path, report_path) catch e {
+      return io.report(2, "drill: can't use the progress file: {e}")
+    }
+
+    carried = progress.carried(saved, phrases)
+  }
+
   date = date_now()
-  bounds = Bounds { length: 1m * options.minutes, phrase_count: phrases.size }
-  var app = App { session: Session.new(bounds) }
+  bounds = Bounds { length: 1m * options.minutes, phrase_count: phrases.size, carried }
+  var app = App { session: Session.new(bounds), keeps_progress: progress_path is not none }
   var written: Report? = none
   code = run_on_screen(edit app, phrases, (edit session) => {
     written = save_report(edit session, phrases, date, report_path)

@@ -603,3 +603,120 @@ test "Space in a freeze still marks the repeat whose blank isn't over" with scen
     expect saved.contains("Never missed\n{two_was_said}")
   })
 }
+
+const numbers: List<Text> = [
+  "One | Uno", "Two | Dos", "Three | Tres", "Four | Cuatro", "Five | Cinco", "Six | Seis",
+  "Seven | Siete",
+]
+
+// Runs a scene with the first `count` of those in numbers.txt, and with `saved` in me.txt.
+fn with_progress(count: Size, saved: Str?, scene: fn()) {
+  with_files(() => {
+    write_file("numbers.txt", numbers[..count].join("\n"))
+    if saved is some(text) { write_file("me.txt", text) }
+    scene()
+  })
+}
+
+const carry_on = "numbers.txt --progress me.txt"
+
+test "the first screen counts carried phrases, and the timeline has them as repeats"
+    with scenarios {
+  with_progress(3, "3 | One | Uno\n3 | Two | Dos\n", () => {
+    expect not screen(launch("numbers.txt")).contains("carried")
+    program = launch("{carry_on} --minutes 2")
+    for words in [
+      "0 of 3 phrases",
+      "2 carried, 1 new",
+      "Plan: 3 phrases",
+      " {"•".repeat(13)}+++++·",
+    ] {
+      expect screen(program).contains(words)
+    }
+
+    // The Space that starts the ride isn't also a miss.
+    program.type_text(" ")
+    _ = tasks.sleep(1s)
+    expect screen(program).contains("CALL IT") and not screen(program).contains("carried")
+  })
+}
+
+// Returns what the program said, having checked that it opened no screen and changed nothing.
+fn refusal_of(arguments: Str) -> Text {
+  before = (disk_listing(), io.read("numbers.txt"))
+  program = start_command(arguments, has_terminal: true)
+  expect program.wait_for_exit(1s) == 2 and program.stdout().is_empty()
+  expect (disk_listing(), io.read("numbers.txt")) == before
+  program.stderr()
+}
+
+const unusable = "drill: can't use the progress file: "
+
+test "a bad progress file is refused by its line" with scenarios {
+  (saved, reason) = each(
+    ("3 | One | Uno\n7 | Two | Dos\n", "line 2: expected a level from 1 to 6 before the first |"),
+    ("One | Uno\n", "line 1: expected a level from 1 to 6 before the first |"),
+    ("3 | One | Uno\n\n4 | One | Uno\n", "line 3: this phrase is listed twice"),
+  )
+
+  with_progress(2, saved, () => {
+    expect refusal_of(carry_on) == "{unusable}\"me.txt\": {reason}\n"
+    expect read_file("me.txt") == saved
+  })
+}
+
+test "a phrase that's listed twice is refused only if progress is kept" with scenarios {
+  with_files(() => {
+    write_file("numbers.txt", "One | Uno\nTwo | Dos\nOne|Uno\n")
+    expect refusal_of(carry_on)
+      .ends_with(": \"numbers.txt\": line 3: this phrase is listed twice\n")
+    expect screen(launch("numbers.txt")).contains("0 of 3 phrases")
+  })
+}
+
+test "a progress file that can't be read or saved is refused" with scenarios {
+  with_progress(1, none, () => {
+    (name, reason) = each(
+      ("no/dir/me.txt", "no such file or folder"),
+      ("folder", "it's a folder"),
+      ("pipe", "it's a pipe"),
+      ("latin1.txt", "UTF-8"),
+      ("read_only.txt", "access is denied"),
+      ("write_only.txt", "access is denied"),
+      ("closed/old.txt", "access is denied"),
+      ("closed/new.txt", "access is denied"),
+    )
+
+    io.make_folders("folder")
+    io.make_folders("closed")
+    file_details.make_pipe("pipe", 0o600)
+    io.save("latin1.txt", concat(["3 | Three | Tr", [0xe9], "s\n"]))
+    for path in ["read_only.txt", "write_only.txt", "closed/old.txt"] { write_file(path, "") }
+    file_details.chmod("read_only.txt", 0o400)
+    file_details.chmod("write_only.txt", 0o200)
+    file_details.chmod("closed", 0o500)
+    said = refusal_of("numbers.txt --progress {name}")
+    expect said.contains("{unusable}\"{name}") and said.contains(reason)
+  })
+}
+
+test "a progress file that's also another of the files is refused, by any name" with scenarios {
+  with_progress(1, none, () => {
+    (name, option, other) = each(
+      ("./numbers.txt", "", "file of phrases"),
+      ("hard_link", "", "file of phrases"),
+      ("./drill-reports.txt", "", "report's file"),
+      ("out/r.txt", "--report out_link/r.txt", "report's file"),
+      ("out/r.txt", "--report link", "report's file"),
+      ("link", "--report out/../out/r.txt", "report's file"),
+    )
+
+    io.make_folders("out")
+    if each(false, true) { write_file("out/r.txt", "") }
+    file_details.make_hard_link("numbers.txt", "hard_link")
+    file_details.make_symlink("/here/out", "out_link")
+    file_details.make_symlink("/here/out/r.txt", "link")
+    expect refusal_of("numbers.txt --progress {name} {option}")
+      == "{unusable}\"{name}\": it's also the {other}\n"
+  })
+}

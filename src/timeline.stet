@@ -66,7 +66,7 @@ pub fn show(session: Session, columns: Size) {
 
 fn legend(session: Session) -> List<Run> {
   muted = Style { dim: true }
-  planned = session.plan.count(turn => turn.prompt.kind is :introduction)
+  planned = Set.of(session.plan.map(turn => turn.prompt.phrase)).size
   var runs: List<Run> = [
     Run { text: "Plan: {planned.with_noun("phrase", "phrases")}", style: muted },
   ]

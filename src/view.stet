@@ -15,6 +15,8 @@ const min_rows_for_timeline = 13
 
 pub data App {
   session: Session,
+  // Whether there's a progress file, even one that carries nothing.
+  keeps_progress: Bool = false,
   // What `ui.elapsed` read when the session was last told the time.
   last_tick: Duration = 0s,
   // The prompt of the last poster that was drawn, if it had one.
@@ -51,6 +53,7 @@ pub fn show(edit app: App, phrases: Deck, is_frozen: Bool) {
 
   ui.column(height: :fill, padding: (1, 0), () => {
     status_line(app.session)
+    if app.keeps_progress and app.session.status is :ready { carried_line(app.session) }
     ui.with_size((columns, rows) => show_poster(edit app, phrases, columns, rows, is_frozen))
     ui.key_help()
   })
@@ -154,4 +157,9 @@ fn status_line(session: Session) {
     ui.spacer()
     ui.label("{clock_text.minutes_and_seconds(bounds.length - session.clock)} left")
   })
+}
+
+fn carried_line(session: Session) {
+  bounds = session.drill.bounds
+  ui.label("{bounds.carried.size} carried, {bounds.new_count()} new")
 }
