@@ -6,6 +6,7 @@ import file_details
 import io
 import screen_io { ScreenIo }
 import system
+import tasks
 import terminal
 import zone
 import extra/term_ui as ui
@@ -35,8 +36,8 @@ type Minutes = Int where 2 <= it <= 24 * 60
 // How long the program has to finish after a signal such as SIGTERM.
 const time_to_stop = 5s
 
-// How long to wait for another program that has the report's file locked. It has to leave time to
-// print the report after a signal.
+// How long to wait for another program that has the report's file or the progress file locked. It
+// has to leave time to print the report after a signal.
 const time_for_lock = 2s
 
 // Takes over the terminal, runs the view until it ends, and then puts the terminal back. Returns
@@ -154,9 +155,10 @@ fn load_progress(path: Path, phrases_path: Path, report_path: Path) -> Progress 
 
 data Report { text: Text, is_saved: Bool }
 
-// Ends the session however far it got, and saves its report, if anything was recorded.
-fn save_report(edit session: Session, phrases: Deck, date: Str, path: Path) -> Report? {
-  session.stop()
+// Saves the session's report, if anything was recorded.
+fn save_report(session: Session, phrases: Deck, date: Str, path: Path) -> Report? {
+  proved require session.status is :over
+
   if session.drill.turns.is_empty() { return none }
 
   text = report.write(session, phrases, date)
@@ -166,6 +168,25 @@ fn save_report(edit session: Session, phrases: Deck, date: Str, path: Path) -> R
   }
 
   Report { text, is_saved: true }
+}
+
+// Saves the levels of the phrases that were asked, if any were. Returns false if that fails.
+fn save_progress(session: Session, phrases: Deck, path: Path) -> Bool {
+  // Until then, the last prompt may have a miss that isn't among the turns.
+  proved require session.status is :over
+
+  levels = progress.earned(session.drill.turns, phrases)
+  if levels.is_empty() { return true }
+
+  // The file is read again, since another session or the tutor may have changed it.
+  io.update(path, wait: time_for_lock, contents => {
+    progress.write(progress.merge(parse_progress(path, contents), levels)).into_bytes()
+  }) catch e {
+    Log.line("drill: can't save the progress: {e}")
+    return false
+  }
+
+  true
 }
 
 fn main() -> u8 {
@@ -209,14 +230,22 @@ fn main() -> u8 {
   date = date_now()
   bounds = Bounds { length: 1m * options.minutes, phrase_count: phrases.size, carried }
   var app = App { session: Session.new(bounds), keeps_progress: progress_path is not none }
-  var written: Report? = none
+  var written: Report? = none, is_progress_saved = true
   code = run_on_screen(edit app, phrases, (edit session) => {
-    written = save_report(edit session, phrases, date, report_path)
+    session.stop()
+
+    // Neither waits for the other's lock. Progress that was held up could be saved over that of a
+    // session which ended later.
+    (written, is_progress_saved) = tasks.all(
+      () => save_report(session, phrases, date, report_path),
+      () => progress_path is not some(path)
+        or as_cleanup(() => save_progress(session, phrases, path)),
+    )
   })
 
   // It's printed even if it couldn't be saved.
   Report { text, is_saved } = written else return code
   note = if is_saved { "\nThis report was added to {report_path.display()}\n" } else { "" }
   io.write_stdout(text + note) catch e { return io.report(1, "drill: can't print the report: {e}") }
-  if is_saved { code } else { 1 }
+  if is_saved and is_progress_saved { code } else { 1 }
 }

@@ -6,6 +6,7 @@ import extra/tui
 import server/scenarios {
   CommandResult, HostProcess, becomes_true, read_file, run_command, start_command, write_file,
 }
+import ./clock_text
 import ./player { Note, Player }
 import ./scroll_lock { Key, LockableOutput, ScrollLock }
 
@@ -718,5 +719,166 @@ test "a progress file that's also another of the files is refused, by any name" 
     file_details.make_symlink("/here/out/r.txt", "link")
     expect refusal_of("numbers.txt --progress {name} {option}")
       == "{unusable}\"{name}\": it's also the {other}\n"
+  })
+}
+
+// Launches a session, starts it, and lets this much of it go by.
+fn ride_for(time: Duration, arguments: Str = carry_on) -> HostProcess {
+  program = launch(arguments)
+  program.type_text(" ")
+  _ = tasks.sleep(time)
+  program
+}
+
+// The lines after a report's first, which has its date.
+fn report_in(path: Str) -> Text {
+  saved = read_file(path) else panic("there's no report")
+  saved.cut('\n').1 else panic("it has one line")
+}
+
+// The session's time, from the time that the status line says is left.
+fn time_on(shown: Str, length: Duration) -> Text {
+  for second in 0..=length.seconds() {
+    left = clock_text.minutes_and_seconds(length - 1s * second)
+    if shown.contains(" {left} left") { return clock_text.minutes_and_seconds(1s * second) }
+  }
+
+  panic("there's no clock")
+}
+
+// Watches until the session ends, or until `last` is shown. Notes each prompt's situation, its
+// start and its time to answer.
+fn prompts_of(program: HostProcess, minutes: Int, last: Str? = none) -> List<Text> {
+  program.resize(80, 8)
+  var seen = List<Text>(), pane = tui.Pane.new(80, 8, 0), bytes_seen = 0, is_blank = true
+  while program.wait_for_exit(100ms) is none {
+    output = program.terminal_output()
+    _ = pane.push(output.bytes[bytes_seen..])
+    bytes_seen = output.size
+    shown = pane.frame(0).text()
+    lines = shown.lines().map(line => line.trim())
+    situation = lines.first_where(line => numbers.any(phrase => phrase.starts_with("{line} |")))
+    if is_blank and situation is some(name) {
+      countdown = lines.first_where(line => line.to_int() is not none)
+      to_answer = if countdown is some(left) { "{left}s" } else { "new" }
+      seen.push("{name} {time_on(shown, 1m * minutes)} {to_answer}")
+      if name == last { break }
+    }
+
+    is_blank = situation is none
+  }
+
+  seen
+}
+
+test "a first ride is as it is without the option, and the next carries on from it" with scenarios {
+  with_progress(3, none, () => {
+    plain = ride_for(0s, "numbers.txt --minutes 2 --report plain.txt")
+    expected = prompts_of(plain, 2)
+    first = launch("{carry_on} --minutes 2 --report first.txt")
+    expect screen(first).contains("0 carried, 3 new")
+    first.type_text(" ")
+    expect prompts_of(first, 2) == expected and first.exit_code() == 0
+    expect report_in("first.txt") == report_in("plain.txt")
+    expect report_in("first.txt").contains("Not reached\n  Tres  (Three)\n")
+    expect read_file("me.txt") == "3 | One | Uno\n3 | Two | Dos\n"
+
+    second = ride_for(0s, "{carry_on} --minutes 2")
+    expect prompts_of(second, 2, last: "Three") == ["One 0:00 5s", "Two 0:10 5s", "Three 0:20 new"]
+    expect screen(second).contains("2 of 3 phrases")
+    _ = tasks.sleep(9s)
+    expect prompts_of(second, 2) == ["Three 0:43 7s", "Three 1:25 6s"] and second.exit_code() == 0
+    expect read_file("me.txt") == "4 | One | Uno\n4 | Two | Dos\n3 | Three | Tres\n"
+    expect report_in("drill-reports.txt") == """
+      Time:     1:36 of 2:00
+      Phrases:  1 of 1 introduced
+      Carried:  2 of 2 asked
+      Repeats:  4 asked, 0 marked as missed
+
+      Never missed
+        Uno  (One)
+            ✓   missed 0 of 1, was 5s, now 4s to answer
+        Dos  (Two)
+            ✓   missed 0 of 1, was 5s, now 4s to answer
+        Tres  (Three)
+            ✓ ✓   missed 0 of 2, now 5s to answer
+
+
+      """
+  })
+}
+
+test "carried and new phrases take turns, and are saved in order of their last repeats"
+    with scenarios {
+  saved = "4 | Five | Cinco\n6 | One | Uno\n1 | Four | Cuatro\n4 | Two | Dos\n6 | Six | Seis\n"
+  with_progress(7, saved, () => {
+    program = ride_for(0s, "{carry_on} --minutes 5")
+    expect prompts_of(program, 5, last: "Six") == [
+      "Four 0:00 7s", "Five 0:12 4s", "Two 0:21 4s", "Three 0:30 new", "One 0:38 2s",
+      "Four 0:45 6s", "Three 0:56 7s", "Six 1:08 2s",
+    ]
+    program.type_text("q")
+    expect program.wait_for_exit(8s) == 0
+    text = report_in("drill-reports.txt")
+    expect text.contains("Phrases:  1 of 2 introduced\nCarried:  5 of 5 asked\n")
+    expect text.ends_with("Not reached\n  Siete  (Seven)\n\n")
+    expect read_file("me.txt") == """
+      5 | Five | Cinco
+      5 | Two | Dos
+      6 | One | Uno
+      3 | Four | Cuatro
+      2 | Three | Tres
+      6 | Six | Seis
+
+      """
+  })
+}
+
+test "a carried phrase that's missed is saved at the level that it climbs back to" with scenarios {
+  with_progress(1, "6 | One | Uno\n", () => {
+    program = ride_for(0s, "{carry_on} --minutes 2")
+    expect prompts_of(program, 2, last: "One") == ["One 0:00 2s"]
+    program.type_text(" ")
+    _ = tasks.sleep(8s)
+    expect prompts_of(program, 2) == ["One 0:22 7s", "One 1:04 6s"]
+    expect report_in("drill-reports.txt")
+      .contains("✗ ✓ ✓   missed 1 of 3, was 2s, now 5s to answer")
+    expect read_file("me.txt") == "3 | One | Uno\n"
+  })
+}
+
+test "a miss is saved however the ride ends, and the other lines are kept" with scenarios {
+  with_progress(3, "6 | One | Uno\n2 | Gone | Ido\n6|Two|Dos\n5 | Three | Trés\n", () => {
+    program = launch("{carry_on} --minutes 5")
+    expect screen(program).contains("2 carried, 1 new")
+    program.type_text(" ")
+    _ = tasks.sleep(500ms)
+    program.type_text(" ")
+    _ = tasks.sleep(10ms)
+    way = each(WayOut.all)
+    leave_by(way, program)
+    expect program.wait_for_exit(8s) == exit_code(way)
+    text = report_in("drill-reports.txt")
+    expect text.contains("Phrases:  0 of 1 introduced\nCarried:  1 of 2 asked\n")
+    expect text.contains("Still being missed\n  Uno  (One)\n")
+    expect text.ends_with(
+      "Carried, but not asked\n  Dos  (Two)\n\nNot reached\n  Tres  (Three)\n\n"
+    )
+    expect read_file("me.txt") == "2 | Gone | Ido\n6 | Two | Dos\n5 | Three | Trés\n1 | One | Uno\n"
+  })
+}
+
+test "a ride with no repeat saves no progress" with scenarios {
+  saved: Str? = each(none, some("\n2|Gone|Ido"))
+  with_progress(1, saved, () => {
+    before = disk_listing()
+    unstarted = launch(carry_on)
+    unstarted.type_text("q")
+    expect unstarted.wait_for_exit(1s) == 0 and disk_listing() == before
+
+    program = ride_for(1s)
+    program.type_text("q")
+    expect program.wait_for_exit(8s) == 0 and read_file("drill-reports.txt") is not none
+    expect read_file("me.txt") == saved and screen(launch(carry_on)).contains("0 carried, 1 new")
   })
 }

@@ -1,6 +1,7 @@
 // The file that remembers each phrase's level between rides. Each line is
 // `level | situation | call`.
 import ./deck { Deck, Phrase }
+import ./drill { Turn }
 import ./pace { Level }
 import ./planner { Carried }
 
@@ -52,4 +53,41 @@ pub fn carried(saved: Progress, phrases: Deck) -> Carried {
   }
 
   Map.of_pairs(saved.filter_map((phrase, level) => (try positions.get(phrase), level)))
+}
+
+// The levels that a ride's answers give to the phrases that it asked.
+pub fn earned(turns: [Turn], phrases: Deck) -> Progress {
+  claim every phrase: Phrase { result.get(phrase) == last_level(turns, phrases, phrase) }
+
+  var levels = Progress()
+  for turn in turns {
+    :repeat(level) = turn.prompt.kind else continue
+    phrase = phrases[turn.prompt.phrase]
+    levels.retain((other, _) => other != phrase)  // This moves it to the end.
+    levels[phrase] = level.after(turn.answer)
+  }
+
+  levels
+}
+
+// The level that follows a phrase's last repeat, or none if it had no repeat.
+spec fn last_level(turns: [Turn], phrases: [Phrase], phrase: Phrase) -> Level? {
+  last = try turns.last()
+  if last.prompt.kind is :repeat(level) and phrases.get(last.prompt.phrase) == phrase {
+    level.after(last.answer)
+  } else {
+    last_level(turns[..turns.size - 1], phrases, phrase)
+  }
+}
+
+// Puts a ride's levels after the lines that it leaves alone.
+pub fn merge(saved: Progress, levels: Progress) -> Progress {
+  // The ride's phrases get its levels, and no other phrase is lost, added or changed.
+  claim every phrase: Phrase {
+    result.get(phrase) == if levels.has(phrase) { levels.get(phrase) } else { saved.get(phrase) }
+  }
+
+  var merged = saved.filter((phrase, _) => not levels.has(phrase))
+  for phrase, level in levels { merged[phrase] = level }
+  merged
 }

@@ -1,4 +1,5 @@
 import unicode
+import ./pace { Answer, Kind, Prompt }
 
 fn entries(saved: Progress) -> List<(Text, Text, Level)> {
   saved.map((phrase, level) => (phrase.situation, phrase.call, level))
@@ -64,4 +65,23 @@ test "a phrase is carried if a line has its situation and its call" {
   saved = parse("6 | Two | Dos\n2 | Gone | Ido\n5 | Three | Trés\n4|One|Uno")
   known = carried(saved, deck.parse("One | Uno\nTwo | Dos\nThree | Tres"))
   expect known.into_list() == [(1, :last), (0, :fourth)]
+}
+
+fn turn(phrase: Size, kind: Kind, answer: Answer = :said) -> Turn {
+  Turn { prompt: Prompt { phrase, kind, start: 0s }, answer }
+}
+
+test "only phrases that were asked get a level, and they go last in order of their last repeats" {
+  turns = [
+    turn(0, :repeat(:third)),
+    turn(1, :introduction),
+    turn(2, :repeat(:last), :missed),
+    turn(0, :repeat(:fourth)),
+    turn(3, :introduction),
+    turn(1, :repeat(:first)),
+  ]
+  levels = earned(turns, deck.parse("a | A\nb | B\nc | C\nd | D"))
+  saved = parse("3 | a | A\n5 | z | Z\n6 | c | C\n2 | y | Y\n1 | x | X")
+  expect write(merge(saved, levels))
+    == "5 | z | Z\n2 | y | Y\n1 | x | X\n1 | c | C\n5 | a | A\n2 | b | B\n"
 }
