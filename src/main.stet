@@ -2,6 +2,7 @@
 //
 // Prompts a player with the tutor's phrases, and then prints a report and adds it to a file.
 import cli
+import cores
 import file_details
 import io
 import screen_io { ScreenIo }
@@ -178,10 +179,11 @@ fn save_progress(session: Session, phrases: Deck, path: Path) -> Bool {
   levels = progress.earned(session.drill.turns, phrases)
   if levels.is_empty() { return true }
 
-  // The file is read again, since another session or the tutor may have changed it.
-  io.update(path, wait: time_for_lock, contents => {
+  // The file is read again, since another session or the tutor may have changed it. If its disk has
+  // hung, the report still has to be saved.
+  cores.without_blocking(() => io.update(path, wait: time_for_lock, contents => {
     progress.write(progress.merge(parse_progress(path, contents), levels)).into_bytes()
-  }) catch e {
+  })) catch e {
     Log.line("drill: can't save the progress: {e}")
     return false
   }

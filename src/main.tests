@@ -882,3 +882,184 @@ test "a ride with no repeat saves no progress" with scenarios {
     expect read_file("me.txt") == saved and screen(launch(carry_on)).contains("0 carried, 1 new")
   })
 }
+
+const two_at_three = "3 | One | Uno\n3 | Two | Dos\n"
+
+// Starts a session whose first prompt is a repeat, and misses that.
+fn miss_first(arguments: Str = carry_on) -> HostProcess {
+  program = ride_for(500ms, arguments)
+  program.type_text(" ")
+  expect becomes_true(1s, () => screen(program).contains("MISSED"))
+  program
+}
+
+test "sessions that overlap keep each other's work" with scenarios {
+  with_progress(1, two_at_three, () => {
+    write_file("two.txt", "Two | Dos")
+    (first, second) = (ride_for(0s), miss_first("two.txt --progress me.txt"))
+    second.type_text("p")
+    first.type_text("q")
+    expect first.wait_for_exit(11s) == 0
+    second.type_text("q")
+    expect second.wait_for_exit(1s) == 0
+    expect read_file("me.txt") == "4 | One | Uno\n1 | Two | Dos\n"
+  })
+}
+
+test "the later session to end wins, even if the earlier is kept waiting for its report"
+    with scenarios {
+  with_progress(1, two_at_three, () => {
+    (later, earlier) = (ride_for(11s), miss_first("{carry_on} --report locked.txt"))
+    lock = io.lock("locked.txt")
+    earlier.type_text("qq")
+    _ = tasks.sleep(500ms)
+    later.type_text("q")
+    expect later.wait_for_exit(500ms) == 0
+    _ = take lock
+    expect earlier.wait_for_exit(1s) == 0
+    expect read_file("me.txt") == "3 | Two | Dos\n4 | One | Uno\n"
+  })
+}
+
+test "sessions that end together all save, as another starts" with scenarios {
+  with_progress(3, each(none, some("5 | Gone | Ido\n")), () => {
+    earlier = read_file("me.txt") else ""
+    programs = List.filled_by(3, at => {
+      write_file("{at}.txt", numbers[at])
+      ride_for(0s, "{at}.txt --progress me.txt")
+    })
+
+    _ = tasks.sleep(36s)
+    scenarios.set_disk_fault(:slow(10ms))
+    for program in programs { program.type_text("q") }
+    _ = tasks.sleep(5ms * each(0..12))
+    _ = launch(carry_on)
+    for program in programs { expect program.wait_for_exit(2s) == 0 }
+    saved = read_file("me.txt") else panic("nothing was saved")
+    expect saved.starts_with(earlier) and saved.lines().size == earlier.lines().size + 3
+    for phrase in numbers[..3] { expect saved.contains("2 | {phrase}\n") }
+  })
+}
+
+// Runs `scene` while another program is stuck in the middle of a save to me.txt.
+fn with_progress_locked(scene: fn()) {
+  _ = tasks.all(
+    scene,
+    () => io.update("me.txt", _ => {
+      _ = tasks.sleep(20s)
+      fail Abandoned {}
+    }) catch Abandoned(_) {},
+  )
+}
+
+type Mishap = bad_line | listed_twice | not_utf8 | read_only
+
+test "progress that can't be saved is left alone, and the report is still saved" with scenarios {
+  with_progress(1, two_at_three, () => {
+    program = miss_first()
+    (mishap, way) = (each(Mishap.all), each(WayOut.all))
+    match mishap {
+      :bad_line => write_file("me.txt", two_at_three + "9 | Six | Seis\n")
+      :listed_twice => write_file("me.txt", two_at_three + "1 | Two | Dos\n")
+      :not_utf8 => io.save("me.txt", [0xff])
+      :read_only => file_details.chmod("me.txt", 0o400)
+    }
+
+    before = io.read("me.txt")
+    leave_by(way, program)
+    code = if way is :terminated | :hung_up { exit_code(way) } else { 1 }
+    expect program.wait_for_exit(13s) == code and io.read("me.txt") == before
+    expect program.stderr().contains("drill: can't save the progress: \"me.txt")
+    expect program.stdout().contains("✗") and report_in("drill-reports.txt").contains("✗")
+  })
+}
+
+test "a progress file that's kept busy is left alone, and the report is still saved"
+    with scenarios {
+  with_progress(1, two_at_three, () => with_progress_locked(() => {
+    program = miss_first()
+    program.type_text("qq")
+    expect program.wait_for_exit(3s) == 1 and read_file("me.txt") == two_at_three
+    expect program.stderr() == "drill: can't save the progress: \"me.txt\": it's busy\n"
+    expect program.stdout().contains("✗") and report_in("drill-reports.txt").contains("✗")
+  }))
+}
+
+test "a signal during the save doesn't stop it, and a kill doesn't tear it" with scenarios {
+  with_progress(1, two_at_three, () => {
+    program = miss_first()
+    scenarios.set_disk_fault(:slow(100ms), optional: true)
+    program.type_text("qq")
+    _ = tasks.sleep(1ms + 40ms * each(0..10))
+    is_killed = each(false, true)
+    program.signal(if is_killed { :kill } else { :term })
+    expect program.wait_for_exit(2s) is not none
+    saved = read_file("me.txt")
+    expect saved == "3 | Two | Dos\n1 | One | Uno\n" or (is_killed and saved == two_at_three)
+  })
+}
+
+test "progress is saved whatever else is stuck as the session ends" with scenarios {
+  with_progress(1, two_at_three, () => {
+    program = miss_first()
+    trouble = each(Trouble.locked_file, Trouble.frozen_terminal)
+    _lock = if trouble is :locked_file { some(io.lock("drill-reports.txt")) } else { none }
+    ScrollLock.set(trouble is :frozen_terminal)
+    _ = tasks.sleep(2s)
+
+    way = each(WayOut.all)
+    leave_by(way, program)
+    if program.wait_for_exit(13s) is none { program.signal(:term) }
+    expect program.wait_for_exit(10s) is not none
+    expect read_file("me.txt") == "3 | Two | Dos\n1 | One | Uno\n"
+    if trouble is :locked_file {
+      expect program.exit_code() == if way is :terminated | :hung_up { exit_code(way) } else { 1 }
+      expect program.stderr().contains("can't save the report") and program.stdout().contains("✗")
+    }
+  })
+}
+
+test "if neither can be saved, both are named and the report is printed" with scenarios {
+  with_progress(1, two_at_three, () => with_progress_locked(() => {
+    _lock = io.lock("drill-reports.txt")
+    program = miss_first()  // Files that are only locked aren't refused.
+    way = each(WayOut.q_twice, WayOut.terminated)
+    leave_by(way, program)
+    expect program.wait_for_exit(3s) == if way is :terminated { 143 } else { 1 }
+    for part in ["report", "progress"] { expect program.stderr().contains("can't save the {part}") }
+    expect program.stdout().contains("✗") and read_file("me.txt") == two_at_three
+  }))
+}
+
+test "a full disk leaves the progress as it was" with scenarios {
+  with_progress(1, two_at_three, () => {
+    program = miss_first()
+    scenarios.set_disk_fault(:full)
+    program.type_text("qq")
+    expect program.wait_for_exit(1s) == 1 and program.stdout().contains("✗")
+    expect read_file("me.txt") == two_at_three
+  })
+}
+
+test "a progress file on a disk that has hung doesn't hold up the report" with scenarios {
+  with_progress(1, two_at_three, () => {
+    program = miss_first()
+    scenarios.set_disk_fault(:stalled("me.txt"))
+    program.type_text("qq")
+    _ = tasks.sleep(1s)
+    expect report_in("drill-reports.txt").contains("✗")
+    scenarios.set_disk_fault(:ok)
+    expect program.wait_for_exit(1s) == 0
+    expect read_file("me.txt") == "3 | Two | Dos\n1 | One | Uno\n"
+  })
+}
+
+test "what the tutor changes during the ride is kept, unless the phrase was asked" with scenarios {
+  with_progress(2, two_at_three, () => {
+    program = miss_first()
+    write_file("me.txt", "6 | One | Uno\n2 | Six | Seis\n5 | Two | Dos")
+    program.type_text("qq")
+    expect program.wait_for_exit(1s) == 0
+    expect read_file("me.txt") == "2 | Six | Seis\n5 | Two | Dos\n1 | One | Uno\n"
+  })
+}
