@@ -487,17 +487,41 @@ fn end_ride(edit rider: Player, last_keys: Str, ending: Ending) {
   rider.leave()
 }
 
+// The lines of a progress file, as a level from 1 to 6 for each phrase's number.
+type Levels = Map<Int, Int>
+
+fn progress_file(levels: Levels) -> Text {
+  levels.map((phrase, level) => "{level} | Situation-{phrase} | Call-{phrase}\n").join("")
+}
+
+// What the progress file should have after a ride.
+fn expected_levels(notes: [Note], before: Levels) -> Levels {
+  var levels = copy before
+  for note in notes.filter(note => note.is_repeat) {
+    level = if note.is_missed { 1 } else { min((levels.get(note.phrase) else 1) + 1, 6) }
+    levels.retain((phrase, _) => phrase != note.phrase)
+    levels[note.phrase] = level
+  }
+
+  levels
+}
+
 // The title that a phrase should be listed under, and its entry there.
-fn expected_entry(notes: [Note], phrase: Int) -> (Str, Text) {
+fn expected_entry(notes: [Note], phrase: Int, carried_at: Int?) -> (Str, Text) {
   name = "  Call-{phrase}  (Situation-{phrase})\n"
-  if not notes.any(note => note.phrase == phrase) { return ("Not reached", name) }
+  if not notes.any(note => note.phrase == phrase) {
+    return (if carried_at is none { "Not reached" } else { "Carried, but not asked" }, name)
+  }
+
   asked = notes.filter(note => note.phrase == phrase and note.is_repeat)
   if asked.is_empty() { return ("Introduced, but not asked", name) }
 
   marks = asked.map(note => if note.is_missed { "✗" } else { "✓" }).join(" ")
   misses = asked.count(note => note.is_missed)
   said_since = asked.size - 1 - (asked.find_last_where(note => note.is_missed) else -1)
-  tally = "missed {misses} of {asked.size}, now {max(7 - said_since, 2)}s to answer"
+  from = if misses == 0 and carried_at is some(level) { 8 - level } else { 7 }
+  was = if carried_at is some(level) { "was {8 - level}s, " } else { "" }
+  tally = "missed {misses} of {asked.size}, {was}now {max(from - said_since, 2)}s to answer"
   title = match (misses, said_since) {
     (0, _) => "Never missed"
     (_, 0) => "Still being missed"
@@ -507,7 +531,7 @@ fn expected_entry(notes: [Note], phrase: Int) -> (Str, Text) {
   (title, "{name}      {marks}   {tally}\n")
 }
 
-fn expect_report_of(notes: [Note]) {
+fn expect_report_of(notes: [Note], levels: Levels) {
   saved = read_file("drill-reports.txt") else ""
   expect saved.is_empty() == notes.is_empty()
   if notes.is_empty() { return }
@@ -516,17 +540,22 @@ fn expect_report_of(notes: [Note]) {
   misses = notes.count(note => note.is_missed)
   expect saved.contains("Repeats:  {asked} asked, {misses} marked as missed\n")
   for phrase in 0..player.phrase_count {
-    (title, entry) = expected_entry(notes, phrase)
+    (title, entry) = expected_entry(notes, phrase, levels.get(phrase))
     section = saved.split_text("\n\n").first_where(part => part.starts_with(title)) else ""
     expect "{section}\n".contains(entry) and saved.count("Call-{phrase}") == 1
   }
 }
 
-// Rides a session of three minutes, and compares the report with the player's own notes.
-fn ride(steps: [(HalfSeconds, Action)], last_keys: Str, ending: Ending) {
+// Rides a session of three minutes, and compares the report and the progress file with the player's
+// own notes. Progress is kept only if there are `levels` to start from.
+fn ride(steps: [(HalfSeconds, Action)], last_keys: Str, ending: Ending, levels: Levels? = none) {
   with_files(() => {
     write_file("ride.txt", player.phrase_file())
-    var rider = Player.new(start_command("ride.txt --minutes 3", has_terminal: true))
+    before = levels else Levels()
+    if levels is not none { write_file("me.txt", progress_file(before)) }
+    option = if levels is none { "" } else { "--progress me.txt" }
+    program = start_command("ride.txt --minutes 3 {option}", has_terminal: true)
+    var rider = Player.new(program, known: before.keys())
     for (half_seconds, action) in steps {
       rider.watch(500ms * half_seconds)
       act(edit rider, action)
@@ -534,7 +563,9 @@ fn ride(steps: [(HalfSeconds, Action)], last_keys: Str, ending: Ending) {
 
     end_ride(edit rider, last_keys, ending)
     expect rider.program.wait_for_exit(1s) is not none
-    expect_report_of(rider.notes)
+    expect_report_of(rider.notes, before)
+    expect read_file("me.txt")
+      == levels.map(_ => progress_file(expected_levels(rider.notes, before)))
   })
 }
 
@@ -544,6 +575,27 @@ test "the report has what the player saw and marked, however the ride goes" (
   ending: Ending,
 ) with scenarios {
   ride(steps, if ends_with_miss { " " } else { "" }, ending)
+}
+
+// Some of these aren't in the player's file of phrases.
+type PhraseNumber = Int where 0 <= it < player.phrase_count + 2
+type LevelNumber = Int where 1 <= it <= 6
+
+test "the saved levels are those that the player earned, however the ride goes" (
+  lines: List<(PhraseNumber, LevelNumber)>,
+  steps: Steps,
+  ends_with_miss: Bool,
+  ending: Ending,
+) with scenarios {
+  var levels = Levels()
+  for (phrase, level) in lines { levels[phrase] = level }
+  ride(steps, if ends_with_miss { " " } else { "" }, ending, levels)
+}
+
+// Phrase 3 is said, and the ride ends during the first repeat of 1.
+test "each ending saves the last prompt's level by the same rule" with scenarios {
+  levels: Levels = Map.of_pairs([(1, 5), (6, 2), (3, 4), (0, 6)])
+  ride([(20, :pause)], each("", " "), each(Ending.all), levels)
 }
 
 // Phrase 0 is missed, 1 is said, and the ride ends during the first repeat of 2.

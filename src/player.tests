@@ -22,6 +22,8 @@ pub data Note {
 pub type Player {
   pub readonly program: HostProcess,
   pub readonly notes: List<Note> = [],
+  // The phrases that the player knows from earlier rides.
+  known: List<Int>,
   showing: Note? = none,
   pane: tui.Pane,
   bytes_seen: Size = 0,
@@ -33,8 +35,8 @@ pub const usual_rows = 8
 
 // Starts the session of a program that has just been launched. From then on the player looks and
 // types halfway between two of its beats, so that no key is in a race with the clock.
-pub fn Player.new(program: HostProcess) -> Player {
-  var player = Player { program, pane: tui.Pane.new(80, 24, 0) }
+pub fn Player.new(program: HostProcess, known: List<Int>) -> Player {
+  var player = Player { program, known, pane: tui.Pane.new(80, 24, 0) }
   _ = tasks.sleep(50ms)
   player.resize(usual_rows)
   program.type_text(" ")
@@ -104,7 +106,8 @@ fn Player.read(edit self, screen: Str) {
   }
 
   @end_any_blank()
-  var note = @showing else Note { phrase, is_repeat: @notes.any(other => other.phrase == phrase) }
+  is_repeat = @known.has(phrase) or @notes.any(other => other.phrase == phrase)
+  var note = @showing else Note { phrase, is_repeat }
   expect phrase == note.phrase and screen.contains("MISSED") == note.is_missed
 
   // A repeat's call is shown only in place of a countdown that has run out.
