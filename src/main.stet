@@ -191,6 +191,26 @@ fn save_progress(session: Session, phrases: Deck, path: Path) -> Bool {
   true
 }
 
+// Neither save waits for the other. Progress that was held up could be saved over that of a session
+// which ended later.
+fn save_both(
+  session: Session,
+  phrases: Deck,
+  date: Str,
+  report_path: Path,
+  progress_path: Path?,
+) -> (Report?, Bool) {
+  proved require session.status is :over
+
+  tasks.all(
+    () => save_report(session, phrases, date, report_path),
+    () => {
+      path = progress_path else return true
+      as_cleanup(() => save_progress(session, phrases, path))
+    },
+  )
+}
+
 fn main() -> u8 {
   options = cli.read<Options>("drill") catch e { return cli.report(e) }
   phrases_path = options.phrases.path()
@@ -235,14 +255,7 @@ fn main() -> u8 {
   var written: Report? = none, is_progress_saved = true
   code = run_on_screen(edit app, phrases, (edit session) => {
     session.stop()
-
-    // Neither waits for the other's lock. Progress that was held up could be saved over that of a
-    // session which ended later.
-    (written, is_progress_saved) = tasks.all(
-      () => save_report(session, phrases, date, report_path),
-      () => progress_path is not some(path)
-        or as_cleanup(() => save_progress(session, phrases, path)),
-    )
+    (written, is_progress_saved) = save_both(session, phrases, date, report_path, progress_path)
   })
 
   // It's printed even if it couldn't be saved.

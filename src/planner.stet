@@ -33,10 +33,10 @@ pub type Length = Duration where 0s <= it <= 24h
 // Returns the cards as they are once this prompt has been answered.
 pub fn after(cards: Cards, prompt: Prompt, answer: Answer) -> Cards {
   var changed = copy cards
-  changed[prompt.phrase] = if cards.get(prompt.phrase) is some(card) {
-    card.repeated(prompt, answer)
+  if edit changed.get(prompt.phrase) is some(card) {
+    card = card.repeated(prompt, answer)
   } else {
-    first_card(prompt, answer)
+    changed[prompt.phrase] = first_card(prompt, answer)
   }
 
   changed
@@ -79,11 +79,7 @@ pub fn next_prompt(cards: Cards, now: Duration, bounds: Bounds) -> Prompt? {
     every _, card in cards { card.owed == 0 }
   }
 
-  // While there's room, the owed repeat that's due first can be given without using up anyone's.
-  prove if now >= 0s and has_room(cards, now, bounds.length) and first_owed(cards) is some(phrase) {
-    fits(cards, repeat_of(cards, phrase, now), bounds.length)
-  }
-
+  proof first_owed_fits(cards, now, bounds.length)
   repeat = next_repeat(cards, now, bounds.length)
   if repeat?.start == now { repeat } else { next_unseen(cards, now, bounds) else repeat }
 }
@@ -143,9 +139,36 @@ spec fn is_first_owed(cards: Cards, phrase: Size) -> Bool {
     and every _, card in cards { card.owed == 0 or cards[phrase].due() <= card.due() }
 }
 
+// While there's room, the owed repeat that's due first can be given without using up anyone's.
+proof fn first_owed_fits(cards: Cards, now: Duration, length: Length) {
+  claim if now >= 0s and has_room(cards, now, length) and first_owed(cards) is some(phrase) {
+    fits(cards, repeat_of(cards, phrase, now), length)
+  }
+
+  if now < 0s or not has_room(cards, now, length) { return }
+  phrase = first_owed(cards) else return
+  prompt = repeat_of(cards, phrase, now)
+  later = after(cards, prompt, :said)
+  owed = cards.values().sum(card => card.owed)
+  prove later.values().sum(card => card.owed) == owed - 1
+  prove owed >= cards[phrase].owed
+  prove latest_finish(cards[phrase], now, longest_repeat * owed) <= length
+  prove prompt.end() <= length
+  prove every _, card in later {
+    card.owed == 0 or latest_finish(card, prompt.end(), longest_repeat * (owed - 1)) <= length
+  }
+}
+
 // Of the repeats that fit, the one that can start first. A short gap suffers most from a delay, so
 // low levels go first among those that are due.
 fn next_repeat(cards: Cards, now: Duration, length: Duration) -> Prompt? {
+  claim match result {
+    some(prompt) => cards.has(prompt.phrase)
+      and prompt == repeat_of(cards, prompt.phrase, now)
+      and fits(cards, prompt, length)
+    none => every phrase, _ in cards { not fits(cards, repeat_of(cards, phrase, now), length) }
+  }
+
   cards
     .map((phrase, card) => (max(now, card.due()), Int(card.level), card.due(), phrase))
     .sorted()
@@ -159,6 +182,8 @@ fn repeat_of(cards: Cards, phrase: Size, now: Duration) -> Prompt {
 
 // The first prompt of a phrase that hasn't been shown, if one fits now.
 fn next_unseen(cards: Cards, now: Duration, bounds: Bounds) -> Prompt? {
+  claim if result is some(prompt) { is_first_prompt(cards, prompt, now, bounds) }
+
   latest = cards.keys().last_items(carried_per_new)
   if latest.count(phrase => bounds.carried.has(phrase)) == carried_per_new {
     next_introduction(cards, now, bounds) else next_carried(cards, now, bounds)
@@ -167,8 +192,25 @@ fn next_unseen(cards: Cards, now: Duration, bounds: Bounds) -> Prompt? {
   }
 }
 
+spec fn is_first_prompt(cards: Cards, prompt: Prompt, now: Duration, bounds: Bounds) -> Bool {
+  not cards.has(prompt.phrase)
+    and prompt.start == now
+    and is_candidate(cards, prompt, now, bounds)
+    and fits(cards, prompt, bounds.length)
+}
+
+spec fn is_start(cards: Cards, now: Duration, bounds: Bounds) -> Bool {
+  cards.is_empty() and now == 0s and bounds.length >= 2m and bounds.phrase_count > 0
+}
+
 // Of the carried phrases that fit, the lowest level, and then the earliest in the progress file.
 fn next_carried(cards: Cards, now: Duration, bounds: Bounds) -> Prompt? {
+  claim if result is some(prompt) {
+    is_first_prompt(cards, prompt, now, bounds) and bounds.carried.has(prompt.phrase)
+  }
+
+  claim if is_start(cards, now, bounds) and not bounds.carried.is_empty() { result is not none }
+
   for level in Level.all {
     for phrase, saved in bounds.carried {
       if saved != level or cards.has(phrase) { continue }
@@ -183,7 +225,12 @@ fn next_carried(cards: Cards, now: Duration, bounds: Bounds) -> Prompt? {
 
 // The introduction of the deck's first new phrase, if it fits.
 fn next_introduction(cards: Cards, now: Duration, bounds: Bounds) -> Prompt? {
+  claim if result is some(prompt) { is_first_prompt(cards, prompt, now, bounds) }
+  claim if is_start(cards, now, bounds) and bounds.carried.is_empty() { result?.phrase == 0 }
+
   for phrase in 0..bounds.phrase_count {
+    invariant every earlier in 0..phrase { cards.has(earlier) or bounds.carried.has(earlier) }
+
     if cards.has(phrase) or bounds.carried.has(phrase) { continue }
     prompt = Prompt { phrase, kind: :introduction, start: now }
     return if fits(cards, prompt, bounds.length) { prompt } else { none }
