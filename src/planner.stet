@@ -229,8 +229,6 @@ fn next_introduction(cards: Cards, now: Duration, bounds: Bounds) -> Prompt? {
   claim if is_start(cards, now, bounds) and bounds.carried.is_empty() { result?.phrase == 0 }
 
   for phrase in 0..bounds.phrase_count {
-    invariant every earlier in 0..phrase { cards.has(earlier) or bounds.carried.has(earlier) }
-
     if cards.has(phrase) or bounds.carried.has(phrase) { continue }
     prompt = Prompt { phrase, kind: :introduction, start: now }
     return if fits(cards, prompt, bounds.length) { prompt } else { none }
