@@ -1,7 +1,8 @@
 # Notes
 
 ## Open questions
-None.
+- Should a Space in the first moment of a ride be ignored? With carried phrases the first prompt is a repeat, so a starting Space that's held or pressed twice marks it as missed, and it's saved at the level that it then earns. For now it counts, since rule 7 loses no miss.
+- Should a failed save turn the exit code into 1 after a signal such as SIGTERM too? For now the program says what failed and exits by the signal, as it always has for the report. After Ctrl-C it exits with 1.
 
 ## Rules that must always hold
 1. I'm never shown two prompts at once.
@@ -37,13 +38,14 @@ None.
 - The exit code is 0 after a session, 1 if the terminal, the report or saving the progress failed, 2 for a bad option or file, and 130 after Ctrl-C.
 
 With `--progress`:
-- The progress file has a line such as `3 | Man on | ¡Cuidado!` for each phrase that has ever been asked, with the level of its next repeat. Lines go in order of their last repeat, oldest first. Blank lines are skipped, and a missing or empty file means no progress yet.
-- A phrase is carried if a line has its situation and call, both cleaned as in the file of phrases. Any other phrase is new.
-- A carried phrase isn't introduced, and is owed no repeats. Its first prompt is a repeat at its saved level, can come at once, and counts as having waited no time.
-- When no repeat is due, a carried phrase is brought in: of those that fit, the lowest level, and then the earliest line of the progress file. After three of them since the last introduction or the start, the first new phrase goes ahead. If one kind has none that fits, the other is tried before resting.
-- The first screen says how many phrases are carried and new. The status line and the plan count carried phrases as they do introduced ones, and the timeline shows their prompts as repeats.
-- Progress is saved whenever a report would be, unless no repeat was recorded. Only phrases with a recorded repeat get a new level and move to the end, so one that was merely introduced is new next time.
-- If sessions overlap, neither undoes the other's work, and the later to end wins for a phrase that both asked.
-- If either the progress or the report can't be saved, the other still is, and the report is printed. A progress file that has gone bad during the ride is left alone, as such a failure.
-- These are refused before the first screen, with the file's name and the reason, and nothing is changed: a progress file that can't be read or saved, or is also the file of phrases or the report file, even if it doesn't exist yet; a bad line in it; and a phrase that's listed twice in it or in the file of phrases, by the later line's number.
-- When any phrase is carried, the report's "Phrases" line counts only new ones, and a "Carried" line follows it. A carried phrase that was asked also shows its answering time at the start, and the others go under "Carried, but not asked". Ties keep the order of the file of phrases.
+- The progress file has no comments, so a line that begins with `#` is a bad line. A save writes every line in its cleaned form, and drops the blank ones.
+- Time between sessions isn't measured. A carried phrase's first prompt can come at once, and counts as having waited no time.
+- Repeats of one level that are due at the same moment go in the order of the file of phrases.
+- The status line and the plan count carried phrases as they do introduced ones, and the timeline shows their prompts as repeats.
+- Progress is saved whenever a report would be, unless no repeat was recorded. So a power cut or an outright kill loses that ride's progress, but not what was saved before.
+- The file is read again as it's saved. So the tutor's edits during a ride are kept, except for the phrases that were asked, and a file that was removed is begun afresh.
+- If sessions overlap, neither undoes the other's work, and the later to end wins for a phrase that both asked. Sessions that end while a third is saving take their turns in any order.
+- If either the progress or the report can't be saved, the other still is, and the report is printed. A progress file that has gone bad during the ride is left alone, as such a failure, and so is one that another session keeps busy for 2s.
+- If the progress file's disk hangs, the report is saved, but the program waits for the disk before it prints it.
+- A progress file has to be a regular file, in a folder that can be written, so /dev/null and pipes are refused. One that's only busy is accepted. The check makes a hidden file beside it for a moment.
+- In the report, ties keep the order of the file of phrases.

@@ -30,6 +30,24 @@ The report is printed at the end, and added to drill-reports.txt in the current 
 
 A report file that can't be written is refused before the first screen, with the reason: its folder is missing, it's a folder, or writing isn't permitted. One that's only locked is accepted. The file isn't created until there's a report to put in it.
 
+## Carrying on from the last ride
+    tmp/main phrases/spanish.txt --progress me.txt
+
+With `--progress`, that file remembers each phrase's level. It's UTF-8 text that the tutor can edit, with a line for each phrase that has ever been asked. A missing or empty file means no progress yet, and blank lines are skipped.
+
+    3 | Man on | ¡Cuidado!
+
+The number, 1 to 6, is the level of the phrase's next repeat. A phrase is *carried* if a line has its situation and call, and any other is new. The first screen says how many there are of each.
+
+After a ride, the phrases that were asked get their new levels and move to the end, in order of their last repeats. Every other line stays, even if its phrase isn't in today's file. A phrase that was only introduced is new next time.
+
+When any phrase is carried, the report's "Phrases" line counts only new ones, and a "Carried" line follows it. A carried phrase also shows its answering time at the start, as in `was 5s, now 4s to answer`, or is listed under "Carried, but not asked".
+
+These are refused before the first screen, with the file's name and the reason:
+- a progress file that can't be read or saved;
+- one that's also the file of phrases or the report file, even if it doesn't exist yet;
+- a bad line in it, or a phrase that's listed twice in it or in the file of phrases, by the later line's number.
+
 ## The schedule
 A new phrase is shown with its call for 7s. A repeat counts down, and then shows the call for 4s. Every prompt ends with a blank second, in which a late Space still counts.
 
@@ -38,31 +56,34 @@ A new phrase is shown with its call for 7s. A repeat counts down, and then shows
 | Gap before the repeat, at least | 15s | 30s | 1m | 2m | 4m | 8m |
 | Time to answer | 7s | 6s | 5s | 4s | 3s | 2s |
 
-- A phrase starts at level 1, goes up a level each time it's said, and goes back to level 1 when it's missed. A phrase that's said also waits at least as long as it just did.
-- Of the repeats that are due, the lowest level goes first, and then the one that has been due longest. If none is due, a new phrase is introduced. Failing that, the player rests.
+- A new phrase starts at level 1, goes up a level each time it's said, and goes back to level 1 when it's missed. A phrase that's said also waits at least as long as it just did.
+- Of the repeats that are due, the lowest level goes first, and then the one that has been due longest. If none is due, a carried phrase is brought in, or else a new one is introduced. Failing that, the player rests.
+- A carried phrase isn't introduced, and is owed no repeats. It starts with a repeat at its saved level. Of those that fit, the lowest level goes first, and then the earliest line of the progress file. After three of them since the last introduction, or the start, the first new phrase goes ahead if it fits.
 - A new phrase is owed its first two repeats. No prompt starts unless it ends in time and leaves each phrase that's then owed a repeat enough room: its own gaps, and 12s for every repeat that's owed to any phrase. The gap between its two is taken to be as long as it would be if the first had waited for all the others.
 
 The timeline at the bottom of the screen shows the whole plan, and is rearranged at each miss.
 
 ## What's proved, and what's tested
-These are proved, for any number of phrases, any length, any misses and any order of Space, p and q. The numbers are those of the rules in NOTES.md.
+These are proved, for any number of phrases, any length, any carried levels, any misses and any order of Space, p and q. The numbers are those of the rules in NOTES.md.
 
 | Rule | What's proved | Where the proof stops |
 |-|-|-|
 | 1 | Prompts never overlap. | |
 | 2 | Each prompt ends within the session. It appears with none of its time used, and stays until the session's clock reaches its end, unless it's stopped. The only one of those keys that stops it is a q after another q or in a pause. The clock never runs ahead of the time that passed, or by more than a quarter of a second at once. It stands still while the session is paused, while the prompt is judged too large for the window, and while the terminal is judged frozen. If a poster's words fit the area that it's given, each row that's drawn is placed wholly inside it, large digits included. | Time is measured in beats, as NOTES.md says. It's only tested that the area is as large as it was judged to be, that the rows have all of the text and are all drawn, that a freeze is noticed, and that no other part of the view moves the clock. Ctrl-C and signals end the session from outside. |
-| 3 | In a session that runs to its end, every phrase that was introduced has been asked at least twice. A session of two minutes or more begins by introducing a phrase. | That later phrases are introduced when there's room is only tested. |
+| 3, 11 | In a session that runs to its end, every phrase that was introduced has been asked at least twice, however many were carried. A session of two minutes or more begins at once, with a carried phrase if there is one, and otherwise by introducing a phrase. | That later phrases come when there's room is only tested, and so are the turns that carried and new phrases take. |
 | 4 | A missed phrase's next repeat has the longest answering time. If it's the next prompt, it starts 15s after the miss's prompt, or as soon after that as the screen is free. | How many other prompts go first is only tested. A late miss may not come back. |
-| 5 | A phrase that was said gets a longer level's gap and less time, up to the last level, and really waits at least as long as it just did. No repeat starts before its level's gap has passed. | |
+| 5 | A phrase that was said gets a longer level's gap and less time, up to the last level, and really waits at least as long as it just did. No repeat starts before its level's gap has passed since the phrase's last prompt in that session. | |
 | 6 | The poster, which is the middle of the screen, has the situation and the seconds left for all of the answering time, and the call only for the 4s after that. During a rest it has no phrase. | The proof ends at the words that are handed over to be drawn. Their layout, the large digits and the rest of the screen are only tested. |
 | 7 | The poster's phrase is the one that a miss is booked against. A Space that's read during a repeat marks it, once the repeat has been judged to fit and unless the terminal is judged frozen. Nothing else marks a miss, and a repeat that has never fitted can't be marked. No key or lapse of time loses a miss. A report is written only once the last miss is recorded, from a count of each phrase's misses that matches the record. | The report's text, with the marks in order, is only tested. So is its being saved and printed on every way out, which repeat a Space marks during a freeze, and that no other part of the view changes which repeat counts as having fitted. |
 | 9 | The check of the report file passes no bytes to be added to it, never finishes a save, and has no call that removes, renames or cuts a file. | That the library's calls then leave the disk as it was is only tested. So is which files are refused. |
+| 10 | A carried phrase is first asked at its saved level, and each later repeat has the level that its last answer leads to. Levels are worked out only once the last miss is recorded. Each phrase that was asked gets the level that follows its last repeat, and merging those into the saved ones loses, adds or changes no other. The check of the progress file finishes no save. | Reading and writing the lines, their order, and finding which phrases are carried are only tested. So is that the merged levels reach the file on every way out, and when sessions overlap, and which files are refused. |
 
 The tests cover where those proofs stop:
 - The schedule is compared with a plain model, which checks which of the prompts that fit goes next.
-- A player who sees only the terminal rides the whole program in simulation, with generated misses, pauses, small windows, freezes and ways of ending. The saved report has to match their own notes.
+- A player who sees only the terminal rides the whole program in simulation, with generated misses, pauses, small windows, freezes and ways of ending. The saved report and levels have to match their own notes.
 - The screen is read back at many sizes, and each large digit is compared with a picture.
 - Each kind of report file is tried in folders with and without permission, and while another session saves.
+- Progress is saved while other sessions end and start, and with files that go bad, locks, signals, and disks that are full or have hung. A script ends two sessions on a file of 100,000 lines.
 - Reading the phrases (rule 8), the options and the timeline are only tested, and scripts ride, freeze and suspend the built program in real time.
 
 Nothing is proved about panics. Indexes and arithmetic that aren't proved safe are checked at run time.
@@ -71,6 +92,7 @@ Nothing is proved about panics. Indexes and arithmetic that aren't proved safe a
 | In src/ | What it has |
 |-|-|
 | deck.stet | Reading the tutor's file |
+| progress.stet | The progress file's lines, and what a ride changes in them |
 | pace.stet | The levels, and the stages of a prompt |
 | planner.stet | Choosing the next prompt |
 | drill.stet | A session's run of prompts, and the claims about it |
