@@ -1,8 +1,8 @@
 # Notes
 
 ## Open questions
-- Should a Space in the first moment of a ride be ignored? With carried phrases the first prompt is a repeat, so a starting Space that's held or pressed twice marks it as missed, and it's saved at the level that it then earns. For now it counts, since rule 7 loses no miss.
-- Should a failed save turn the exit code into 1 after a signal such as SIGTERM too? For now the program says what failed and exits by the signal, as it always has for the report. After Ctrl-C it exits with 1.
+- Should `-` be allowed to cost a phrase its first repeats? For now rules 2 and 3 outrank it, so it says "Can't shorten" if the prompt on the screen or an owed repeat might no longer fit. A player who has to leave can still press q.
+- Should a `-` in a paused rest end the session at once, if nothing more fits? The keys don't end a pause, so for now the screen says "NOTHING MORE FITS", a `+` can still take it back, and the session ends when the player resumes.
 
 ## Rules that must always hold
 1. I'm never shown two prompts at once.
@@ -16,6 +16,8 @@
 9. Checking my report file never changes or loses an earlier report.
 10. However I end a ride, each phrase's saved level is the one that my recorded answers give it, and no other phrase's progress is lost or changed.
 11. Carried phrases never cost a new phrase its first repeats.
+12. The length that I see, and that my tutor reads, is the one that I started with, changed by exactly the presses that were carried out.
+13. If I never press `+`, `=` or `-`, my ride is as it would be without those keys.
 
 ## Other rules
 - A phrase's first repeats are two, and they outrank a late miss. So a phrase that's missed in about the last minute may not come back, and the report then lists it as still being missed.
@@ -23,9 +25,9 @@
 - Without `--progress`, each session starts afresh from the top of the file. The tutor chooses which new phrases are practiced by reordering it.
 - The room for first repeats is judged on the safe side, so a phrase that could just have been squeezed into the last three minutes may be left out.
 - A session ends as soon as nothing more fits, which can be minutes early with few phrases. Rests aren't filled with extra repeats, since that would shorten the gaps.
-- Space does nothing during an introduction or a rest, or for a repeat that hasn't been on the screen yet. A miss can't be taken back, and doesn't shorten its prompt. It can be marked during a pause.
+- Space marks no miss until the session's clock has reached one second, so a double press at the start is harmless. Nor does it during an introduction or a rest, or for a repeat that hasn't been on the screen yet. A miss can't be taken back, and doesn't shorten its prompt. It can be marked during a pause.
 - The clock stands still during a pause, while the program is suspended, while the terminal takes no output, and while the window is too small for the whole prompt. That time doesn't count toward the session's minutes.
-- The clock moves in beats of a tenth of a second, and a prompt's time starts at the beat that first draws it. So a session can take a tenth of a second longer for each prompt and rest. The beat in which the clock starts or goes on again counts in full, and after a suspension that's a quarter of a second.
+- The clock moves in beats of a tenth of a second, and a prompt's time starts at the beat that first draws it. So a session can take a tenth of a second longer for each prompt and rest. The beat in which the clock starts or goes on again, or in which a `+` starts a prompt, counts in full. After a suspension or a long wait for the plan, that's a quarter of a second.
 - During a rest or a pause, q ends the session at once. Pausing cancels an earlier q.
 - Only the player's second q, a q during a pause, Ctrl-C, a signal or a closed terminal can cut a prompt short. That prompt is left out of the report, unless it was marked as missed.
 - Keys that are typed while the terminal takes no output act once it does again. A freeze isn't noticed unless it holds up a change of the screen for more than a quarter of a second. A connection that buffers the output, as ssh does, hides a freeze until its buffer is full.
@@ -34,8 +36,15 @@
 - A report file that may be written but not read is refused too, and so is a named pipe, since a report can't be added to either. A stream such as /dev/stderr will do. Free space isn't checked.
 - If the report file doesn't exist yet, the check makes a hidden file beside it for a moment. An outright kill just then can leave that behind.
 - A bad line stops the program before the session starts, and is named by its number. A phrase can't contain `|`. Runs of spaces become one, and invisible control characters are dropped, as is anything invisible at the start of a line. Only then is a line judged to be a comment. Any other invisible character, such as a zero-width space, is kept, so one between a `#` and its digit makes a comment.
-- The longest session is a day, since the whole of it is planned again at each miss.
-- The exit code is 0 after a session, 1 if the terminal, the report or saving the progress failed, 2 for a bad option or file, and 130 after Ctrl-C.
+- The longest session is a day, since the whole of it is planned again at each miss and each change of length.
+- The exit code is 0 after a session, 1 if the terminal, the report or saving the progress failed, 2 for a bad option or file, and 130 after Ctrl-C. After a signal, the program exits by that signal even if a save failed. After Ctrl-C, a failed save exits with 1.
+
+With `+`, `=` and `-`:
+- A `-` is also refused if it would put the end before the time that has already been ridden.
+- During a prompt, a `-` is carried out just if that prompt could have started under the new length. That's judged as if it will be said, even once it's marked as missed. In a rest, it's carried out if a prompt still fits or no repeat is owed.
+- A prompt that a `+` starts in a paused rest is shown at once, and its time starts when the player resumes. It then holds the length as any other prompt does.
+- A refusal takes the place of the count of phrases, beside any "PAUSED". Its two seconds are real ones, so they pass in a pause too. A press that's carried out clears it.
+- While the status line says "LAST ONE", the keys show no refusal, and the key help leaves them out.
 
 With `--progress`:
 - The progress file has no comments, so a line that begins with `#` is a bad line. A save writes every line in its cleaned form, and drops the blank ones.
