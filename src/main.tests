@@ -890,8 +890,9 @@ test "a carried phrase that's missed is saved at the level that it climbs back t
   with_progress(1, "6 | One | Uno\n", () => {
     program = ride_for(0s, "{carry_on} --minutes 2")
     expect prompts_of(program, 2, last: "One") == ["One 0:00 2s"]
+    _ = tasks.sleep(1s)
     program.type_text(" ")
-    _ = tasks.sleep(8s)
+    _ = tasks.sleep(7s)
     expect prompts_of(program, 2) == ["One 0:22 7s", "One 1:04 6s"]
     expect report_in("drill-reports.txt")
       .contains("✗ ✓ ✓   missed 1 of 3, was 2s, now 5s to answer")
@@ -904,7 +905,7 @@ test "a miss is saved however the ride ends, and the other lines are kept" with 
     program = launch("{carry_on} --minutes 5")
     expect screen(program).contains("2 carried, 1 new")
     program.type_text(" ")
-    _ = tasks.sleep(500ms)
+    _ = tasks.sleep(1500ms)
     program.type_text(" ")
     _ = tasks.sleep(10ms)
     way = each(WayOut.all)
@@ -939,7 +940,7 @@ const two_at_three = "3 | One | Uno\n3 | Two | Dos\n"
 
 // Starts a session whose first prompt is a repeat, and misses that.
 fn miss_first(arguments: Str = carry_on) -> HostProcess {
-  program = ride_for(500ms, arguments)
+  program = ride_for(1500ms, arguments)
   program.type_text(" ")
   expect becomes_true(1s, () => screen(program).contains("MISSED"))
   program
@@ -1113,5 +1114,18 @@ test "what the tutor changes during the ride is kept, unless the phrase was aske
     program.type_text("qq")
     expect program.wait_for_exit(1s) == 0
     expect read_file("me.txt") == "2 | Six | Seis\n5 | Two | Dos\n1 | One | Uno\n"
+  })
+}
+
+test "a second Space at the start is no miss, but one after the first second is" with scenarios {
+  with_progress(1, "5 | One | Uno\n", () => {
+    (time, misses, level) = each((500ms, 0, 6), (1500ms, 1, 1))
+    program = ride_for(time, "{carry_on} --minutes 2")
+    program.type_text(" ")
+    expect becomes_true(2s, () => screen(program).contains("MISSED")) == (misses == 1)
+    if misses == 1 { program.type_text("q") }
+    expect program.wait_for_exit(8s) == 0
+    expect report_in("drill-reports.txt").contains("1 asked, {misses} marked as missed")
+    expect read_file("me.txt") == "{level} | One | Uno\n"
   })
 }

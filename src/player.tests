@@ -25,6 +25,7 @@ pub type Player {
   // The phrases that the player knows from earlier rides.
   known: List<Int>,
   showing: Note? = none,
+  is_first_second: Bool = true,
   pane: tui.Pane,
   bytes_seen: Size = 0,
 }
@@ -54,7 +55,10 @@ pub fn Player.resize(edit self, rows: tui.Dimension) {
 // Types the keys together. A Space is meant for the phrase that the player last saw.
 pub fn Player.press(edit self, keys: Str) {
   if not @is_riding() { return }
-  if keys.contains(" ") and edit @showing is some(note) { note.is_missed = note.is_repeat }
+  if keys.contains(" ") and not @is_first_second and edit @showing is some(note) {
+    note.is_missed = note.is_repeat
+  }
+
   @program.type_text(keys)
 }
 
@@ -93,6 +97,8 @@ fn number_after(screen: Str, prefix: Str) -> Int? {
 }
 
 fn Player.read(edit self, screen: Str) {
+  if not screen.contains(" 3:00 left") { @is_first_second = false }
+
   // A blank fits any window, so what's hidden after one is the next prompt.
   if screen.contains("Enlarge") { return @end_any_blank() }
 

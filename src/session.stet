@@ -15,6 +15,9 @@ pub type Status =
 // kept waiting, so the player saw nothing, and counting it would cut a prompt off.
 pub const max_step = 250ms
 
+// Until the clock gets this far, a Space is taken for a second press of the one that started it.
+const earliest_miss = 1s
+
 pub type Session {
   pub readonly drill: Drill,
   pub readonly status: Status = :ready,
@@ -134,10 +137,10 @@ pub fn Session.tick(edit self, elapsed: Duration) {
 
 // Pressing twice is the same as pressing once, since a key that's held repeats.
 pub fn Session.mark_miss(edit self) {
-  claim @answer == if (old self).is_asking() { :missed } else { old @answer }
+  claim @answer == if (old self).is_asking() and @clock >= 1s { :missed } else { old @answer }
   claim @drill == old @drill and @clock == old @clock
 
-  if not @is_asking() or @answer is :missed { return }
+  if @clock < earliest_miss or not @is_asking() or @answer is :missed { return }
   @answer = :missed
   @plan = @drill.forecast(:missed)
 }

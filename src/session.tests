@@ -41,6 +41,16 @@ test "nothing can be missed during an introduction or a rest" {
   expect answers(session) == [:said, :said, :said, :said]
 }
 
+test "nothing can be missed until the clock reaches one second, however long a pause takes" {
+  var session = started(carried: Map.of_pairs([(0, :fifth)]))
+  time = each(0s, 900ms, 1s)
+  wait(edit session, time)
+  session.toggle_pause()
+  wait(edit session, 5s)
+  session.mark_miss()
+  expect (session.answer is :missed) == (time == 1s)
+}
+
 test "a suspended program doesn't skip the prompt" {
   var session = started()
   wait(edit session, 23s)

@@ -3,7 +3,6 @@
 first is the longest allowed, with far more carried phrases than it can use."""
 import os
 import signal
-import time
 
 from rider import launched, wait_for
 
@@ -21,8 +20,7 @@ with (
 ):
     for keyboard in [long_keys, short_keys]:
         os.write(keyboard, b" ")
-        wait_for(keyboard, "█".encode(), 30)
-        time.sleep(0.3)
+        wait_for(keyboard, b"Call-", 30)
         os.write(keyboard, b" p")
         wait_for(keyboard, b"PAUSED", 30)
 
