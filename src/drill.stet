@@ -1,6 +1,6 @@
 // The run of prompts in one session. There's no clock here: a drill moves a whole prompt at a time.
 import ./pace { Answer, Level, Prompt }
-import ./planner { Bounds, Cards }
+import ./planner { Bounds, Cards, Length }
 
 // A prompt that's over. An introduction asks nothing, so its answer is ignored.
 pub data Turn { prompt: Prompt, answer: Answer }
@@ -11,6 +11,8 @@ pub type Drill {
   pub readonly cards: Cards,
   // The prompt that's on the screen or is being waited for. It's none once nothing more fits.
   pub readonly current: Prompt?,
+  // When that was chosen: as the last prompt ended, or at a change of length in the rest since.
+  pub readonly chosen_at: Duration = 0s,
 }
   // **No overlap.** Each prompt starts after all that came before it have ended.
   claim every later in 0..@turns.size {
@@ -47,15 +49,16 @@ pub type Drill {
   }
 
   // **Real waits.** A phrase that was said waits at least as long as it did last time. One that was
-  // missed waits for the shortest gap or for the prompt before it, and no longer.
+  // missed waits for the shortest gap or until it's chosen, and no longer.
   claim if @current is some(next) and last_turn(@turns, next.phrase) is some(last) {
     match last.answer {
       :said => next.start - last.prompt.end() >= last_wait(@turns, next.phrase)
-      :missed => next.start == max(last.prompt.end() + 15s, @turns[@turns.size - 1].prompt.end())
+      :missed => next.start == max(last.prompt.end() + 15s, @chosen_at)
     }
   }
 
   // The rest are what those depend on.
+  claim @chosen_at >= 0s and every turn in @turns { turn.prompt.end() <= @chosen_at }
   claim every phrase, card in @cards {
     last_turn(@turns, phrase) is some(last)
       and card.level == level_after(last)
@@ -102,7 +105,7 @@ spec fn level_after(turn: Turn) -> Level {
 }
 
 pub fn Drill.new(bounds: Bounds) -> Drill {
-  claim result.bounds == bounds and result.turns.is_empty()
+  claim result.bounds == bounds and result.turns.is_empty() and result.chosen_at == 0s
   claim if bounds.length >= 2m and bounds.phrase_count > 0 {
     if bounds.carried.is_empty() {
       result.current == some(Prompt { phrase: 0, kind: :introduction, start: 0s })
@@ -119,12 +122,39 @@ pub fn Drill.advance(edit self, answer: Answer) {
   require @current is not none
 
   claim old @current is some(ended) and @turns == old @turns + [Turn { prompt: ended, answer }]
-  claim @bounds == old @bounds
+  claim @bounds == old @bounds and @chosen_at == old @current?.end()
 
   prompt = @current else panic("there's a current prompt")
   @turns.push(Turn { prompt, answer })
   @cards = planner.after(@cards, prompt, answer)
   @current = planner.next_prompt(@cards, prompt.end(), @bounds)
+  @chosen_at = prompt.end()
+}
+
+// Changes the length while the current prompt is on the screen. Returns false, and changes nothing,
+// if that prompt or an owed repeat might not fit.
+pub fn Drill.set_length_in_prompt(edit self, length: Length) -> Bool {
+  require @current is not none
+
+  prompt = @current else panic("there's a current prompt")
+  if not planner.fits(@cards, prompt, length) { return false }
+  @bounds.length = length
+  true
+}
+
+// Changes the length while no prompt is on the screen, and chooses the next afresh. Returns false,
+// and changes nothing, if the end would be in the past or an owed repeat might not fit.
+pub fn Drill.set_length_in_rest(edit self, length: Length, now: Duration) -> Bool {
+  require now >= @chosen_at
+
+  if length < now { return false }
+  bounds = Bounds { ..@bounds, length }
+  next = planner.next_prompt(@cards, now, bounds)
+
+  // A prompt that fits leaves room for all that's owed.
+  if next is none and @cards.any((_, card) => card.owed > 0) { return false }
+  (@bounds, @current, @chosen_at) = (bounds, next, now)
+  true
 }
 
 // Returns the whole session as it will go if the current prompt gets this answer, and nothing after

@@ -145,3 +145,37 @@ test "however many phrases are carried, every new one that's introduced is asked
   turns = play(1s * seconds, 2 * levels.size + 1, answers, carried)
   expect_first_repeats(turns.filter(turn => turn.prompt.phrase % 2 == 1))
 }
+
+// One phrase and three minutes. It's introduced at 0s, and its repeats start at 23s, 65s and 136s.
+fn after_turns(count: Int) -> Drill {
+  var drill = Drill.new(Bounds { length: 3m, phrase_count: 1 })
+  for _ in 0..count { drill.advance(:said) }
+  drill
+}
+
+// The first repeat ends at 35s, and the second is allowed its gap of 30s and then 12s.
+test "a prompt's session can be shortened as far as it and the owed repeats fit" {
+  (count, shortest) = each((0, 77s), (1, 77s), (2, 76s), (3, 146s))
+  var drill = after_turns(count)
+  expect not drill.set_length_in_prompt(shortest - 1s) and drill == after_turns(count)
+  expect drill.set_length_in_prompt(shortest) and drill.bounds.length == shortest
+  expect drill.current == after_turns(count).current
+}
+
+test "a rest's session can be shortened as far as the owed repeats fit, but not into the past" {
+  (count, now, shortest) = each((1, 10s, 77s), (2, 40s, 76s), (3, 100s, 100s))
+  var drill = after_turns(count)
+  expect not drill.set_length_in_rest(shortest - 1s, now) and drill == after_turns(count)
+  expect drill.set_length_in_rest(shortest, now) and drill.bounds.length == shortest
+  expect (drill.current is none) == (count == 3)
+}
+
+test "a missed phrase that had no room comes back as soon as a rest is lengthened" {
+  var drill = after_turns(3)
+  expect drill.set_length_in_prompt(150s)
+  drill.advance(:missed)
+  expect drill.current is none
+  now = each(150s, 170s)
+  expect drill.set_length_in_rest(4m, now)
+  expect drill.current == Prompt { phrase: 0, kind: :repeat(:first), start: max(now, 161s) }
+}

@@ -63,11 +63,17 @@ fn newcomers(history: [Entry], phrase_count: Int, saved: [Saved]) -> List<Entry>
   if brought_in >= 3 { new + carried } else { carried + new }
 }
 
-// Goes forward a second at a time, until something is due and fits.
-fn next_entry(history: [Entry], length: Int, phrase_count: Int, saved: [Saved]) -> Entry? {
+// Goes forward a second at a time from `now`, until something is due and fits.
+fn next_entry(
+  history: [Entry],
+  now: Int,
+  length: Int,
+  phrase_count: Int,
+  saved: [Saved],
+) -> Entry? {
   known = standings(history).sorted_by(shown => (shown.level, shown.due, shown.phrase))
   others = newcomers(history, phrase_count, saved)
-  for start in (history.last()?.end() else 0)..length {
+  for start in now..length {
     for shown in known {
       entry = Entry { phrase: shown.phrase, level: shown.level, start }
       if shown.due <= start and fits(history, entry, length) { return entry }
@@ -82,23 +88,54 @@ fn next_entry(history: [Entry], length: Int, phrase_count: Int, saved: [Saved]) 
   none
 }
 
+// The player asks for this many seconds more, or fewer, when the clock reads `second`.
+data Change { second: Int, amount: Int }
+
 // The pattern of misses repeats, so that it reaches the end of the session.
-fn compare(length: Int, phrase_count: Size, carried: Carried, pattern: [Bool]) {
+fn compare(
+  first_length: Int,
+  phrase_count: Size,
+  carried: Carried,
+  pattern: [Bool],
+  changes: [Change] = [],
+) {
   saved = carried.map((phrase, level) => Saved { phrase, level: Int(level) })
-  var drill = Drill.new(Bounds { length: 1s * length, phrase_count, carried })
-  var history = List<Entry>()
-  while next_entry(history, length, phrase_count, saved) is some(entry) {
+  var drill = Drill.new(Bounds { length: 1s * first_length, phrase_count, carried })
+  var history = List<Entry>(), length = first_length
+  var to_come = changes.sorted_by(change => -change.second)
+  var next = next_entry(history, 0, length, phrase_count, saved)
+  while next is some(entry) {
+    expect drill.bounds.length == 1s * length
     prompt = drill.current else panic("the drill ended before the model")
     level: Int? = if prompt.kind is :repeat(asked_at) { Int(asked_at) } else { none }
     expect (prompt.phrase, level, prompt.start, prompt.end())
       == (entry.phrase, entry.level, 1s * entry.start, 1s * entry.end())
 
+    if to_come.last() is some(change) and change.second < entry.end() {
+      (now, wanted) = (change.second, max(length + change.amount, 0))
+      if entry.start <= now {
+        is_possible = fits(history, entry, wanted)
+        expect drill.set_length_in_prompt(1s * wanted) == is_possible
+        if is_possible { length = wanted }
+      } else {
+        afresh = next_entry(history, now, wanted, phrase_count, saved)
+        is_owing = standings(history).any(phrase => phrase.owed > 0)
+        is_possible = now <= wanted and (afresh is not none or not is_owing)
+        expect drill.set_length_in_rest(1s * wanted, 1s * now) == is_possible
+        if is_possible { (length, next) = (wanted, afresh) }
+      }
+
+      _ = to_come.pop()
+      continue
+    }
+
     is_missed = not pattern.is_empty() and pattern[history.size % pattern.size]
     history.push(Entry { ..entry, is_missed })
     drill.advance(if is_missed { :missed } else { :said })
+    next = next_entry(history, entry.end(), length, phrase_count, saved)
   }
 
-  expect drill.current is none
+  expect drill.current is none and drill.bounds.length == 1s * length
 }
 
 type Seconds = Int where 120 <= it <= 1200
@@ -131,4 +168,28 @@ test "the drill agrees with the model at every second that a crowded session can
     Map.of_pairs(List.filled_by(20, at => (23 - at, Level.all[lowest + at % (6 - lowest)])))
   pattern: List<Bool> = each([], [false, false, true])
   for length in 120..240 { compare(length, 24, carried, pattern) }
+}
+
+type ShortLength = Int where 120 <= it <= 300
+type Presses = List<(u8, Bool)> where it.size <= 40
+
+test "the drill agrees with the model when the length changes" (
+  length: ShortLength,
+  phrase_count: PhraseCount,
+  lines: List<(u8, Level)>,
+  pattern: List<Bool>,
+  presses: Presses,
+) {
+  carried: Carried = Map.of(lines, ((at, level)) => (Int(at) % phrase_count, level))
+  changes =
+    presses.map(((second, is_more)) => Change { second, amount: if is_more { 60 } else { -60 } })
+  compare(length, phrase_count, carried, pattern, changes)
+}
+
+test "the drill agrees with the model at every second that a short session can change" {
+  (phrase_count, amount) = (each(1, 3, 9), each(-60, 60))
+  pattern: List<Bool> = each([], [false, false, true])
+  for second in 0..180 {
+    compare(180, phrase_count, Map(), pattern, [Change { second, amount }])
+  }
 }
