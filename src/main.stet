@@ -16,7 +16,7 @@ import ./display { Display, Output, WatchedScreen }
 import ./planner { Bounds, Carried }
 import ./progress { Progress }
 import ./report
-import ./session { Session }
+import ./session { Minutes, Session }
 import ./view { App }
 
 // Drills the phrases in PHRASES, a text file whose lines are `situation | call`.
@@ -30,9 +30,6 @@ data Options {
 Options is cli.Cli {
   phrases as "PHRASES", minutes as "-m --minutes", report as "-r --report", progress as "--progress"
 }
-
-// One minute is too short for a phrase and its first repeats.
-type Minutes = Int where 2 <= it <= 24 * 60
 
 // How long the program has to finish after a signal such as SIGTERM.
 const time_to_stop = 5s

@@ -15,6 +15,14 @@ pub type Status =
 // kept waiting, so the player saw nothing, and counting it would cut a prompt off.
 pub const max_step = 250ms
 
+// How many minutes a session can last. One is too short for a phrase and its first repeats.
+pub type Minutes = Int where 2 <= it <= 24 * 60
+
+pub table Change | minutes: Int {
+  lengthen       | 1
+  shorten        | -1
+}
+
 // Until the clock gets this far, a Space is taken for a second press of the one that started it.
 const earliest_miss = 1s
 
@@ -28,10 +36,11 @@ pub type Session {
   // The whole session, as it will go if there are no more misses.
   pub readonly plan: List<Turn>,
 }
-  claim if @status is :running | :paused | :finishing { @drill.current is not none }
+  claim if @status is :running | :finishing { @drill.current is not none }
   claim if @answer is :missed { @is_asking() }
   claim 0s <= @clock <= @drill.bounds.length
   claim if @status is not :over and @drill.current is some(prompt) { @clock < prompt.end() }
+  claim if @status is not :over { @drill.chosen_at <= @clock }
   claim if @status is :ready { @clock == 0s }
 
   // **All of its time.** Only passing time moves the clock, and a prompt appears with none used up.
@@ -55,7 +64,7 @@ pub type Session {
   // **Misses.** A marked miss stays with its prompt until the two are recorded together. What's
   // recorded never changes, and only `mark_miss` makes a miss.
   claim every method {
-    if @drill == old @drill {
+    if @drill.turns == old @drill.turns {
       @answer is :missed or (old @answer) is :said
     } else {
       old @drill.current is some(prompt)
@@ -64,6 +73,12 @@ pub type Session {
     }
   }
   claim every method except [mark_miss] { @answer is :said or (old @answer) is :missed }
+
+  // **Length.** Nothing else changes the length, or chooses a prompt before the last is recorded.
+  claim every method except [change_length] {
+    @drill.bounds == old @drill.bounds
+      and (@drill == old @drill or @drill.turns != old @drill.turns)
+  }
 
 pub fn Session.new(bounds: Bounds) -> Session {
   drill = Drill.new(bounds)
@@ -94,9 +109,11 @@ pub fn Session.is_asking(self) -> Bool {
 }
 
 pub fn Session.start(edit self) {
-  if @status is :ready {
-    @status = if @drill.current is none { :over } else { :running }
-  }
+  if @status is :ready { @status = going_on(@drill) }
+}
+
+fn going_on(drill: Drill) -> Status {
+  if drill.current is none { :over } else { :running }
 }
 
 pub fn Session.tick(edit self, elapsed: Duration) {
@@ -145,13 +162,32 @@ pub fn Session.mark_miss(edit self) {
   @plan = @drill.forecast(:missed)
 }
 
+// Returns false, and changes nothing, if the change can't be carried out. A pause goes on even if
+// nothing more fits, so the session then ends when it's resumed.
+pub fn Session.change_length(edit self, change: Change) -> Bool {
+  if @status is :finishing | :over { return false }
+  length = @drill.bounds.length + 1m * change.minutes
+  if Minutes.of(length / 1m) is none { return false }
+
+  is_changed = if @showing() is none {
+    @drill.set_length_in_rest(length, @clock)
+  } else {
+    @drill.set_length_in_prompt(length)
+  }
+
+  if not is_changed { return false }
+  @plan = @drill.forecast(@answer)
+  if @status is :running { @status = going_on(@drill) }
+  true
+}
+
 pub fn Session.toggle_pause(edit self) {
   claim (@status is :paused) == ((old @status) is :running | :finishing)
-  claim if (old @status) is :paused { @status is :running }
+  claim if (old @status) is :paused { (@status is :running) == (@drill.current is not none) }
 
   match @status {
     :running | :finishing => @status = :paused
-    :paused => @status = :running
+    :paused => @status = going_on(@drill)
     :ready | :over => {}
   }
 }

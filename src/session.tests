@@ -1,4 +1,5 @@
 import ./helpers { started, wait }
+import ./pace { Level }
 
 fn answers(session: Session) -> List<Answer> {
   session.drill.turns.filter(turn => turn.prompt.kind is :repeat(_)).map(turn => turn.answer)
@@ -109,4 +110,83 @@ test "time from before a prompt appeared isn't counted against it" {
   wait(edit session, start - 100ms)
   session.tick(240ms)
   expect session.showing()?.start == start and session.clock == start
+}
+
+test "before the start, a changed session is one that was that long all along" (
+  levels: List<Level>,
+  changes: List<Change>,
+) {
+  carried = Map.of_pairs(List.filled_by(levels.size, at => (Size(at), levels[at])))
+  var bounds = Bounds { length: 3m, phrase_count: levels.size + 2, carried }
+  var session = Session.new(bounds)
+  for change in changes {
+    is_possible = change is :lengthen or bounds.length > 2m
+    expect session.change_length(change) == is_possible
+    if is_possible {
+      bounds.length += if change is :lengthen { 1m } else { -1m }
+    }
+
+    expect session == Session.new(bounds)
+  }
+}
+
+test "a session can be lengthened to a day, and no further" {
+  var session = Session.new(Bounds { length: 24h - 1m, phrase_count: 1 })
+  expect session.change_length(:lengthen) and not session.change_length(:lengthen)
+  expect session.drill.bounds.length == 24h
+}
+
+// The last repeat runs from 266s to 275s.
+test "the end can't be moved before the clock, or into a prompt" {
+  var session = started()
+  time = each(240s, 240100ms, 270s)
+  wait(edit session, time)
+  before = session
+  expect session.change_length(:shorten) == (time == 240s)
+  expect if time == 240s { session.status == :over } else { session == before }
+}
+
+test "a pause outlasts a change that leaves nothing to do, and the change can be taken back" {
+  var session = started()
+  wait(edit session, 150s)
+  session.toggle_pause()
+  expect session.change_length(:shorten) and session.drill.current is none
+  wait(edit session, 5s)
+  expect session.status == :paused
+
+  is_taken_back = each(false, true)
+  if is_taken_back { expect session.change_length(:lengthen) }
+  session.toggle_pause()
+  expect session.status == if is_taken_back { :running } else { :over }
+  wait(edit session, 5m)
+  expect session.clock == if is_taken_back { 275s } else { 150s }
+}
+
+type Press = change(Change) | miss | pause
+type Presses = List<(u8, Press)> where it.size <= 60
+
+// Each press comes some tenths of a second after the last.
+test "however the length changes, the plan comes true and everything taught is asked twice" (
+  presses: Presses,
+) {
+  var session = started(each(1, 3, 9)), length = 5m
+  for (tenths, press) in presses {
+    wait(edit session, 100ms * Int(tenths))
+    match press {
+      :change(change) => if session.change_length(change) {
+        length += if change is :lengthen { 1m } else { -1m }
+      }
+      :miss => session.mark_miss()
+      :pause => session.toggle_pause()
+    }
+  }
+
+  plan = session.plan
+  if session.status is :paused { session.toggle_pause() }
+  wait(edit session, length)
+  expect session.status == :over and session.drill.turns == plan
+  expect session.clock <= length and session.drill.bounds.length == length
+  for turn in plan {
+    expect plan.count(other => other.prompt.phrase == turn.prompt.phrase) >= 3
+  }
 }
