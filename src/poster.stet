@@ -39,7 +39,7 @@ pub fn of(session: Session, phrases: Deck) -> Poster {
     }
   }
 
-  prompt = session.drill.current else return Poster {}
+  prompt = session.drill.current else return Poster { heading: "NOTHING MORE FITS", color: :blue }
   var poster = for_prompt(prompt, phrases[prompt.phrase], session.clock)
   if session.answer is :missed { (poster.heading, poster.color) = ("MISSED", :red) }
   poster
@@ -135,6 +135,16 @@ pub fn Poster.fits(self, columns: Size, rows: Size) -> Bool {
   is_within(@compact(columns), columns, rows)
 }
 
+fn Poster.layout(self, columns: Size, rows: Size) -> List<Row> {
+  spacious = @spacious(columns)
+  if is_within(spacious, columns, rows) { spacious } else { @compact(columns) }
+}
+
+// Whether it would be drawn just as large in an area with one row fewer.
+pub fn Poster.has_spare_row(self, columns: Size, rows: Size) -> Bool {
+  @layout(columns, rows).size < rows
+}
+
 pub fn Poster.draw(self, edit frame: Frame) {
   // If the words fit, every row is placed wholly inside the frame, large digits and all.
   claim before Frame.put_row(target, column, line, runs) {
@@ -144,9 +154,7 @@ pub fn Poster.draw(self, edit frame: Frame) {
         and 0 <= line < target.rows)
   }
 
-  var rows = @spacious(frame.columns)
-  if not is_within(rows, frame.columns, frame.rows) { rows = @compact(frame.columns) }
-
+  rows = @layout(frame.columns, frame.rows)
   top = max(frame.rows - rows.size, 0) / 2
   for at, row in rows {
     frame.put_row((frame.columns - tui.row_width(row)) / 2, top + at, row)

@@ -162,10 +162,13 @@ pub fn Session.mark_miss(edit self) {
   @plan = @drill.forecast(:missed)
 }
 
+// Whether the player can still ask for another length.
+pub fn Session.is_adjustable(self) -> Bool { @status is :ready | :running | :paused }
+
 // Returns false, and changes nothing, if the change can't be carried out. A pause goes on even if
 // nothing more fits, so the session then ends when it's resumed.
 pub fn Session.change_length(edit self, change: Change) -> Bool {
-  if @status is :finishing | :over { return false }
+  if not @is_adjustable() { return false }
   length = @drill.bounds.length + 1m * change.minutes
   if Minutes.of(length / 1m) is none { return false }
 

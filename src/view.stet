@@ -1,17 +1,26 @@
 // What the screen shows, and what each key does.
 import extra/term_ui as ui
-import extra/tui { Style }
+import extra/tui { Run, Style }
 import ./clock_text
 import ./deck { Deck }
 import ./pace { Prompt }
 import ./poster { Poster }
-import ./session { Session }
+import ./session { Change, Session }
 import ./timeline
 
 const tick = 100ms
 
 // With fewer rows than this, the timeline would crowd out the large digits.
 const min_rows_for_timeline = 13
+
+// The key help at its longest, with the keys that change the length, takes a row this wide.
+const min_columns_for_help = 58
+
+// How long the status line says that a change of length was refused.
+const refusal_time = 2s
+
+// `at` is what `ui.elapsed` read, since the session's clock may be standing still.
+pub data Refusal { change: Change, at: Duration }
 
 pub data App {
   session: Session,
@@ -21,6 +30,8 @@ pub data App {
   last_tick: Duration = 0s,
   // The prompt of the last poster that was drawn, if it had one.
   last_drawn: Prompt? = none,
+  // The last change of length that was asked for, if it was refused.
+  refusal: Refusal? = none,
 }
 
 // This runs again after every key or timer, so change the session only inside a handler, such as
@@ -49,13 +60,22 @@ pub fn show(edit app: App, phrases: Deck, is_frozen: Bool) {
   claim if ui.quit called { app.session.status is :over }
 
   handle_keys(edit app.session, is_prompt_seen: app.is_prompt_seen(is_frozen))
+  handle_length_keys(edit app)
   if app.session.status is :over { return ui.quit() }
 
   ui.column(height: :fill, padding: (1, 0), () => {
-    status_line(app.session)
+    status_line(app.session, app.recent_refusal())
     if app.keeps_progress and app.session.status is :ready { carried_line(app.session) }
-    ui.with_size((columns, rows) => show_poster(edit app, phrases, columns, rows, is_frozen))
-    ui.key_help()
+    var is_wide = false
+    ui.with_size((columns, rows) => {
+      is_wide = columns >= min_columns_for_help
+      show_poster(edit app, phrases, columns, rows, is_frozen)
+    })
+
+    ui.row(gap: 2, () => {
+      ui.key_help()
+      if is_wide { length_help(app.session) }
+    })
   })
 }
 
@@ -95,8 +115,14 @@ fn show_poster(edit app: App, phrases: Deck, columns: Size, rows: Size, is_froze
   if is_whole {
     ui.canvas((edit frame) => current.draw(edit frame))
     app.last_drawn = app.session.showing()
+    var rows_left = rows
     if rows >= min_rows_for_timeline and current.fits(columns, rows - timeline.height) {
       timeline.show(app.session, columns)
+      rows_left -= timeline.height
+    }
+
+    if columns < min_columns_for_help and current.has_spare_row(columns, rows_left) {
+      length_help(app.session)
     }
   } else {
     ui.text("Enlarge the window to go on.", style: Style { color: :yellow, bold: true })
@@ -137,22 +163,56 @@ fn handle_keys(edit session: Session, is_prompt_seen: Bool) {
   }
 }
 
+fn handle_length_keys(edit app: App) {
+  if not app.session.is_adjustable() { return }
+  change = pressed_change() else return
+  is_changed = app.session.change_length(change)
+  app.refusal = if is_changed { none } else { Refusal { change, at: ui.elapsed() } }
+}
+
+fn pressed_change() -> Change? {
+  if ui.is_pressed(:char('+')) or ui.is_pressed(:char('=')) { return :lengthen }
+  if ui.is_pressed(:char('-')) { :shorten } else { none }
+}
+
+// These keys aren't left to `ui.key_help`, which would wrap them onto rows that a prompt may need.
+fn length_help(session: Session) {
+  if not session.is_adjustable() { return }
+  muted = ui.theme().muted
+  runs: List<Run> = [
+    Run { text: "+ =" },
+    Run { text: " longer  ", style: muted },
+    Run { text: "-" },
+    Run { text: " shorter", style: muted },
+  ]
+  ui.styled_text(runs, wraps: false)
+}
+
+fn App.recent_refusal(self) -> Change? {
+  refusal = try @refusal
+  if ui.elapsed() - refusal.at < refusal_time { refusal.change } else { none }
+}
+
 // Caps Lock is easy to hit from a bike, so a capital does the same.
 fn is_letter_pressed(letter: Char, help: Str) -> Bool {
   ui.is_pressed(:char(letter), help: help) or ui.is_pressed(:char(letter.upper_ascii()))
 }
 
-fn status_line(session: Session) {
+fn status_line(session: Session, refused: Change?) {
   bounds = session.drill.bounds
   notice = Style { color: :yellow, bold: true, reverse: true }
   ui.row(gap: 1, () => {
     match session.status {
       :paused => ui.label(" PAUSED ", style: notice)
       :finishing => ui.label(" LAST ONE ", style: notice)
-      :ready | :running | :over => ui.label(
-        "{session.drill.cards.size} of {bounds.phrase_count.with_noun("phrase", "phrases")}"
-      )
+      :ready | :running | :over => if refused is none {
+        ui.label(
+          "{session.drill.cards.size} of {bounds.phrase_count.with_noun("phrase", "phrases")}"
+        )
+      }
     }
+
+    if refused is some(change) { ui.label("Can't {change.name}", style: notice) }
 
     ui.spacer()
     ui.label("{clock_text.minutes_and_seconds(bounds.length - session.clock)} left")

@@ -36,7 +36,7 @@ fn Bike.ride(edit self, keys: Str, time: Duration = 0s) -> Text {
   text.words().list().join(" ")
 }
 
-const help = "space missed it p pause q finish"
+const help = "space missed it p pause q finish + = longer - shorter"
 
 test "each stage of a phrase has its screen" {
   var bike = Bike.new()
@@ -282,4 +282,67 @@ test "Space doesn't mark a repeat that the window has never had room for" {
   _ = bike.ride(" ")
   bike.screen.resize((80, 8))
   expect bike.ride("", 100ms).contains("CALL IT")
+}
+
+test "a change of length rearranges the timeline at once" {
+  var bike = Bike.new((62, 24))
+
+  // A column is 5s, and then 4s. The repeat at 266s no longer fits.
+  expect bike.ride(" ", 25s)
+    .contains("+···•••······••············••························••·····")
+  expect bike.ride("-").contains("++···•••········•••···············••························")
+}
+
+test "the length can change in a prompt, a rest or a pause, and nothing else on the screen does" {
+  var bike = Bike.new()
+  _ = bike.ride(" ", each(1s, 10s, 25s, 31s, 34500ms))
+  before = bike.ride(each("", " ", "p", " p"))
+  (keys, minutes) = each(("+", 5), ("=", 5), ("-", 3), ("++=-", 6))
+  expect before.count(" 4:") == 1 and bike.ride(keys) == before.replace(" 4:", " {minutes}:")
+}
+
+test "a refusal is shown for two seconds, whether or not the clock is running" {
+  var bike = Bike.new((each(40, 80), 8))
+  (keys, label) = each(("", ""), (" ", ""), (" p", "PAUSED "))
+  expect bike.ride("---{keys}-").starts_with("{label}Can't shorten 2:00 left")
+  expect bike.ride("", 1900ms).contains("Can't shorten")
+  expect not bike.ride("", 100ms).contains("Can't")
+}
+
+test "a press that's carried out clears a refusal" {
+  var bike = Bike.new()
+  expect bike.ride("----+").starts_with("0 of 1 phrase 3:00 left")
+}
+
+test "in the last prompt, the keys do nothing and aren't offered, until p takes the q back" {
+  var bike = Bike.new((each(40, 80), 8))
+  _ = bike.ride("--- ", 1s)
+  before = bike.ride("q")
+  expect bike.ride(each("+", "=", "-")) == before and not before.contains("longer")
+  expect bike.ride("p+").starts_with("PAUSED 2:59 left")
+}
+
+test "a pause says so if nothing more fits, and resuming then ends the session" {
+  var bike = Bike.new()
+  _ = bike.ride(" ", 150s)
+  expect bike.ride("p-", 5s).starts_with("PAUSED 1:30 left NOTHING MORE FITS")
+  expect bike.ride("+").starts_with("PAUSED 2:30 left KEEP PEDALING 1:56")
+  expect not bike.screen.has_quit()
+  _ = bike.ride(each("-p", "-q"))
+  expect bike.screen.has_quit()
+}
+
+// The old keys take one row at these widths, and the status line another.
+test "the help for the length is shown whole, but never in a row that the prompt needs" {
+  for columns in 40..=64 {
+    for rows in 5..=18 {
+      var bike = Bike.new((columns, rows))
+      _ = bike.ride(" ")
+      wait(edit bike.app.session, 25s)
+      shown = bike.ride("p")
+      expect shown.contains("CALL IT Opponent behind")
+      expect has_large(bike.look(), "5") == (rows >= 11)
+      expect shown.contains("+ = longer - shorter") == (columns >= 60 or rows is not (5 | 11))
+    }
+  }
 }
