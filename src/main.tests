@@ -1129,3 +1129,135 @@ test "a second Space at the start is no miss, but one after the first second is"
     expect read_file("me.txt") == "{level} | One | Uno\n"
   })
 }
+
+// Types the keys, and returns the screen once they have acted.
+fn screen_after(program: HostProcess, keys: Str) -> Text {
+  program.type_text(keys)
+  _ = tasks.sleep(10ms)
+  screen(program)
+}
+
+// Waits until the status line first says that this much time is left.
+fn wait_until_left(program: HostProcess, left: Str) {
+  var pane = tui.Pane.new(80, 24, 0), bytes_seen = 0
+  while not pane.frame(0).text().contains(" {left} left") {
+    expect program.wait_for_exit(50ms) is none
+    output = program.terminal_output()
+    _ = pane.push(output.bytes[bytes_seen..])
+    bytes_seen = output.size
+  }
+}
+
+test "a length that's chosen on the first screen is as good as --minutes" with scenarios {
+  with_progress(3, none, () => {
+    expected = prompts_of(ride_for(0s, "numbers.txt --minutes 3 --report plain.txt"), 3)
+    program = launch("numbers.txt --minutes 2")
+    for (key, left, planned) in [("", 2, 2), ("+", 3, 3), ("=", 4, 3), ("-", 3, 3)] {
+      shown = screen_after(program, key)
+      expect shown.contains(" {left}:00 left") and shown.contains("Plan: {planned} phrases")
+    }
+
+    program.type_text(" ")
+    expect prompts_of(program, 3) == expected and program.exit_code() == 0
+    expect report_in("drill-reports.txt") == report_in("plain.txt")
+    expect report_in("drill-reports.txt").starts_with("Time:     2:51 of 3:00\n")
+    expect screen(launch("numbers.txt --minutes 2")).contains(" 2:00 left")
+  })
+}
+
+test "a minute more in a rest lets another phrase in at once" with scenarios {
+  with_progress(3, none, () => {
+    program = ride_for(0s, "numbers.txt --minutes 2")
+    wait_until_left(program, "1:42")
+    expect screen(program).contains("KEEP PEDALING") and screen_after(program, "+").contains("Tres")
+    expect prompts_of(program, 3) == [
+      "Three 0:18 new", "One 0:26 7s", "Two 0:38 7s", "Three 0:50 7s", "One 1:08 6s", "Two 1:20 6s",
+      "Three 1:32 6s", "One 2:19 5s", "Two 2:31 5s", "Three 2:43 5s",
+    ]
+    expect report_in("drill-reports.txt")
+      .starts_with("Time:     2:53 of 3:00\nPhrases:  3 of 3 introduced\nRepeats:  9 asked")
+  })
+}
+
+test "a minute less drops the repeat that no longer fits" with scenarios {
+  with_progress(1, none, () => {
+    program = ride_for(0s, "numbers.txt --minutes 5")
+    wait_until_left(program, "3:20")
+    expect screen_after(program, "-").contains(" 2:20 left")
+    expect prompts_of(program, 4) == ["One 2:16 5s"]
+    expect report_in("drill-reports.txt").starts_with("Time:     2:26 of 4:00\n")
+  })
+}
+
+test "a minute more keeps a pause, a miss and the prompt's time" with scenarios {
+  with_progress(1, none, () => {
+    program = ride_for(0s, "numbers.txt --minutes 2")
+    wait_until_left(program, "1:34")
+    shown = screen_after(program, " p+")
+    for words in ["PAUSED", "MISSED", " 2:34 left"] { expect shown.contains(words) }
+    program.type_text("p")
+    expect prompts_of(program, 3) == ["One 0:26 4s", "One 0:50 7s", "One 1:32 6s", "One 2:43 5s"]
+    text = report_in("drill-reports.txt")
+    expect text.starts_with("Time:     2:53 of 3:00\n")
+    expect text.contains("✗ ✓ ✓ ✓   missed 1 of 4, now 4s to answer")
+  })
+}
+
+test "a minute less that leaves nothing to do ends the session as usual" with scenarios {
+  with_progress(1, "5 | One | Uno\n", () => {
+    program = ride_for(0s, "{carry_on} --minutes 9")
+    wait_until_left(program, "8:40")
+    program.type_text("-")
+    expect program.wait_for_exit(100ms) == 0 and read_file("me.txt") == "6 | One | Uno\n"
+    expect report_in("drill-reports.txt").starts_with("Time:     0:20 of 8:00\n")
+  })
+}
+
+test "the length stays between 2 and 1440 minutes" with scenarios {
+  with_progress(1, none, () => {
+    (minutes, key, refusal) = each((2, "-", "Can't shorten"), (1440, "+", "Can't lengthen"))
+    program = launch("numbers.txt --minutes {minutes}")
+    before = screen(program)
+    shown = screen_after(program, key)
+    expect shown.contains(refusal) and shown.contains(" {minutes}:00 left")
+    _ = tasks.sleep(3s)
+    expect screen(program) == before
+  })
+}
+
+test "the length can't change once the last prompt has been asked for" with scenarios {
+  with_progress(1, none, () => {
+    program = ride_for(1s, "numbers.txt --minutes 5")
+    program.type_text("q+")
+    expect program.wait_for_exit(8s) == 0
+    expect report_in("drill-reports.txt").starts_with("Time:     0:08 of 5:00\n")
+  })
+}
+
+// Three is introduced from 0:50 to 0:58, so its second repeat can't be over by 2:00. A rest
+// follows.
+test "a minute less is refused if it would cost a phrase its first repeats" with scenarios {
+  with_progress(3, none, () => {
+    program = ride_for(0s, "numbers.txt --minutes 2")
+    wait_until_left(program, "1:10")
+    expect screen_after(program, "+").contains("Tres")
+    left = each("2:10", "2:00")
+    wait_until_left(program, left)
+    shown = screen_after(program, "-")
+    expect shown.contains("Can't shorten") and shown.contains(" {left} left")
+    expect program.wait_for_exit(3m) == 0
+    expect report_in("drill-reports.txt").contains("  Tres  (Three)\n      ✓ ✓ ")
+  })
+}
+
+// Nothing is owed, and One's third repeat runs from 1:53 to 2:03.
+test "a minute less is refused if it would cut the prompt off" with scenarios {
+  with_progress(1, "1 | One | Uno\n", () => {
+    program = ride_for(0s, "{carry_on} --minutes 3")
+    wait_until_left(program, "1:05")
+    shown = screen_after(program, "-")
+    for words in ["Can't shorten", " 1:05 left", "CALL IT"] { expect shown.contains(words) }
+    expect program.wait_for_exit(10s) == 0
+    expect report_in("drill-reports.txt").starts_with("Time:     2:03 of 3:00\n")
+  })
+}
