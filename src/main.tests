@@ -424,6 +424,9 @@ type Action =
   | miss_in_small_window
   | freeze
   | miss_in_freeze
+  | lengthen
+  | shorten
+  | shorten_in_pause
 
 type Ending = runs_out | q | q_twice | q_in_pause | ctrl_c | terminated | hung_up | input_closed
 type HalfSeconds = Int where 1 <= it <= 48
@@ -436,6 +439,14 @@ fn act(edit rider: Player, action: Action) {
       rider.press(if action is :take_back_q { "qp" } else { "p" })
       rider.watch(3s)
       rider.press(if action is :miss_in_pause { " p" } else { "p" })
+    }
+    :lengthen => rider.change_length("+")
+    :shorten => rider.change_length("-")
+    :shorten_in_pause => {
+      rider.press("p")
+      rider.watch(500ms)
+      rider.change_length("-")
+      rider.press("p")
     }
     :shrink_window | :miss_in_small_window => {
       rider.resize(4)
@@ -477,7 +488,7 @@ fn end_ride(edit rider: Player, last_keys: Str, ending: Ending) {
   )
 
   if ending is :runs_out | :q {
-    return rider.watch(if ending is :q { 13s } else { 3m })
+    return rider.watch(if ending is :q { 13s } else { 1m * rider.minutes })
   }
 
   _ = tasks.sleep(10ms)
@@ -531,7 +542,7 @@ fn expected_entry(notes: [Note], phrase: Int, carried_at: Int?) -> (Str, Text) {
   (title, "{name}      {marks}   {tally}\n")
 }
 
-fn expect_report_of(notes: [Note], levels: Levels) {
+fn expect_report_of(notes: [Note], levels: Levels, minutes: Int) {
   saved = read_file("drill-reports.txt") else ""
   expect saved.is_empty() == notes.is_empty()
   if notes.is_empty() { return }
@@ -539,6 +550,7 @@ fn expect_report_of(notes: [Note], levels: Levels) {
   asked = notes.count(note => note.is_repeat)
   misses = notes.count(note => note.is_missed)
   expect saved.contains("Repeats:  {asked} asked, {misses} marked as missed\n")
+  expect saved.contains(" of {minutes}:00\n")
   for phrase in 0..player.phrase_count {
     (title, entry) = expected_entry(notes, phrase, levels.get(phrase))
     section = saved.split_text("\n\n").first_where(part => part.starts_with(title)) else ""
@@ -546,15 +558,22 @@ fn expect_report_of(notes: [Note], levels: Levels) {
   }
 }
 
-// Rides a session of three minutes, and compares the report and the progress file with the player's
-// own notes. Progress is kept only if there are `levels` to start from.
+fn expect_first_repeats(notes: [Note]) {
+  for taught in notes.filter(note => not note.is_repeat) {
+    expect notes.count(note => note.phrase == taught.phrase and note.is_repeat) >= 2
+  }
+}
+
+// Rides a short session, and compares the report and the progress file with the player's own notes.
+// Progress is kept only if there are `levels` to start from.
 fn ride(steps: [(HalfSeconds, Action)], last_keys: Str, ending: Ending, levels: Levels? = none) {
   with_files(() => {
     write_file("ride.txt", player.phrase_file())
     before = levels else Levels()
     if levels is not none { write_file("me.txt", progress_file(before)) }
     option = if levels is none { "" } else { "--progress me.txt" }
-    program = start_command("ride.txt --minutes 3 {option}", has_terminal: true)
+    program =
+      start_command("ride.txt --minutes {player.first_minutes} {option}", has_terminal: true)
     var rider = Player.new(program, known: before.keys())
     for (half_seconds, action) in steps {
       rider.watch(500ms * half_seconds)
@@ -563,7 +582,8 @@ fn ride(steps: [(HalfSeconds, Action)], last_keys: Str, ending: Ending, levels: 
 
     end_ride(edit rider, last_keys, ending)
     expect rider.program.wait_for_exit(1s) is not none
-    expect_report_of(rider.notes, before)
+    expect_report_of(rider.notes, before, rider.minutes)
+    if ending is :runs_out { expect_first_repeats(rider.notes) }
     expect read_file("me.txt")
       == levels.map(_ => progress_file(expected_levels(rider.notes, before)))
   })

@@ -5,6 +5,7 @@ import extra/tui
 import server/scenarios { HostProcess }
 
 pub const phrase_count = 5
+pub const first_minutes = 3
 
 pub fn phrase_file() -> Text {
   List.filled_by(phrase_count, at => "Situation-{at} | Call-{at}\n").join("")
@@ -22,6 +23,8 @@ pub data Note {
 pub type Player {
   pub readonly program: HostProcess,
   pub readonly notes: List<Note> = [],
+  // The session's length, going by the presses that weren't refused.
+  pub readonly minutes: Int = first_minutes,
   // The phrases that the player knows from earlier rides.
   known: List<Int>,
   showing: Note? = none,
@@ -67,11 +70,39 @@ pub fn Player.watch(edit self, time: Duration) {
   for _ in 0..time / 500ms {
     _ = tasks.sleep(500ms)
     if not @is_riding() { return @note_end() }
-    output = @program.terminal_output()
-    _ = @pane.push(output.bytes[@bytes_seen..])
-    @bytes_seen = output.size
-    @read(@pane.frame(0).text())
+    @read(@look())
   }
+}
+
+fn Player.look(edit self) -> Text {
+  output = @program.terminal_output()
+  _ = @pane.push(output.bytes[@bytes_seen..])
+  @bytes_seen = output.size
+  @pane.frame(0).text()
+}
+
+// Presses a key that changes the length, and checks the time left before the next beat.
+pub fn Player.change_length(edit self, key: Str) {
+  if not @is_riding() { return }
+  before = seconds_left(@look())
+  @program.type_text(key)
+  _ = tasks.sleep(25ms)
+
+  (minutes, refusal) = if key == "-" { (-1, "Can't shorten") } else { (1, "Can't lengthen") }
+  is_refused = @is_riding() and @look().contains(refusal)
+  if not is_refused { @minutes += minutes }
+  expect key == "-" or (@is_riding() and not is_refused)
+  if @is_riding() {
+    expect seconds_left(@look()) == before + if is_refused { 0 } else { 60 * minutes }
+  }
+
+  _ = tasks.sleep(75ms)
+}
+
+fn seconds_left(screen: Str) -> Int {
+  time = screen.cut_text(" left").0.words().last() else panic("there's no clock")
+  [minutes, seconds] = time.split(':').filter_map(part => part.to_int()) else panic("it's no time")
+  60 * minutes + seconds
 }
 
 // The player has just stopped the program. An unfinished prompt counts only if it was missed.
@@ -97,7 +128,7 @@ fn number_after(screen: Str, prefix: Str) -> Int? {
 }
 
 fn Player.read(edit self, screen: Str) {
-  if not screen.contains(" 3:00 left") { @is_first_second = false }
+  if not screen.contains(" {@minutes}:00 left") { @is_first_second = false }
 
   // A blank fits any window, so what's hidden after one is the next prompt.
   if screen.contains("Enlarge") { return @end_any_blank() }
