@@ -58,6 +58,17 @@ pub type Drill {
   }
 
   // The rest are what those depend on.
+  claim if @current is some(next) {
+    next.start
+      == if @cards.get(next.phrase) is some(card) {
+        max(@chosen_at, card.due())
+      } else {
+        @chosen_at
+      }
+  }
+  claim if @current is none {
+    every _, card in @cards { card.owed == 0 }
+  }
   claim @chosen_at >= 0s and every turn in @turns { turn.prompt.end() <= @chosen_at }
   claim every phrase, card in @cards {
     last_turn(@turns, phrase) is some(last)
@@ -136,6 +147,14 @@ pub fn Drill.advance(edit self, answer: Answer) {
 pub fn Drill.set_length_in_prompt(edit self, length: Length) -> Bool {
   require @current is not none
 
+  claim old @current is some(showing) and result == planner.fits(old @cards, showing, length)
+  claim self
+    == if result {
+      Drill { ..old self, bounds: Bounds { ..old @bounds, length } }
+    } else {
+      old self
+    }
+
   prompt = @current else panic("there's a current prompt")
   if not planner.fits(@cards, prompt, length) { return false }
   @bounds.length = length
@@ -147,9 +166,34 @@ pub fn Drill.set_length_in_prompt(edit self, length: Length) -> Bool {
 pub fn Drill.set_length_in_rest(edit self, length: Length, now: Duration) -> Bool {
   require now >= @chosen_at
 
+  claim if result {
+    @bounds == Bounds { ..old @bounds, length }
+      and @turns == old @turns
+      and @chosen_at == now
+      and now <= length
+  } else {
+    self == old self
+  }
+
+  // It's never refused while there's room, or if it adds time to a rest.
+  claim if now <= length and planner.has_room(old @cards, now, length) { result }
+  claim if old @bounds.length <= length
+      and now <= length
+      and (old @current is none or (old @current is some(awaited) and now <= awaited.start)) {
+    result
+  }
+
   if length < now { return false }
   bounds = Bounds { ..@bounds, length }
   next = planner.next_prompt(@cards, now, bounds)
+
+  // The repeat that was awaited still fits in a longer session.
+  prove if @current is some(awaited)
+      and @cards.has(awaited.phrase)
+      and now <= awaited.start
+      and @bounds.length <= length {
+    planner.fits(@cards, awaited, length) and next is not none
+  }
 
   // A prompt that fits leaves room for all that's owed.
   if next is none and @cards.any((_, card) => card.owed > 0) { return false }

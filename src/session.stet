@@ -16,7 +16,9 @@ pub type Status =
 pub const max_step = 250ms
 
 // How many minutes a session can last. One is too short for a phrase and its first repeats.
-pub type Minutes = Int where 2 <= it <= 24 * 60
+pub type Minutes = Int where min_minutes <= it <= max_minutes
+const min_minutes = 2
+const max_minutes = 24 * 60
 
 pub table Change | minutes: Int {
   lengthen       | 1
@@ -168,9 +170,26 @@ pub fn Session.is_adjustable(self) -> Bool { @status is :ready | :running | :pau
 // Returns false, and changes nothing, if the change can't be carried out. A pause goes on even if
 // nothing more fits, so the session then ends when it's resumed.
 pub fn Session.change_length(edit self, change: Change) -> Bool {
+  // The length changes by exactly a minute, or else nothing changes.
+  spec wanted = old @drill.bounds.length + if change is :lengthen { 1m } else { -1m }
+  claim if result { @drill.bounds.length == wanted } else { self == old self }
+  claim @drill.turns == old @drill.turns and @answer == old @answer
+  claim if (old @status) is :ready | :paused { @status == old @status }
+
+  // Within the limits, a minute can always be added, and can be taken off if there's room.
+  claim if (old @status) is :finishing | :over or wanted < 2m or wanted > 24h {
+    not result
+  } else if change is :lengthen {
+    result
+  } else if (old self).showing() is some(prompt) {
+    result == planner.fits(old @drill.cards, prompt, wanted)
+  } else if @clock <= wanted and planner.has_room(old @drill.cards, @clock, wanted) {
+    result
+  }
+
   if not @is_adjustable() { return false }
   length = @drill.bounds.length + 1m * change.minutes
-  if Minutes.of(length / 1m) is none { return false }
+  if length < 1m * min_minutes or length > 1m * max_minutes { return false }
 
   is_changed = if @showing() is none {
     @drill.set_length_in_rest(length, @clock)

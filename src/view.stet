@@ -56,6 +56,26 @@ pub fn show(edit app: App, phrases: Deck, is_frozen: Bool) {
   // No time passes on a frozen terminal.
   claim if is_frozen { app.session.clock == old app.session.clock }
 
+  // The length is changed only by its keys, and at most once for each press.
+  claim if Session.change_length never called {
+    app.session.drill.bounds == old app.session.drill.bounds
+  }
+
+  claim before Session.change_length(_, change) {
+    match change {
+      :lengthen =>
+        ui.is_pressed(key: :char('+')) returned true or ui.is_pressed(key: :char('=')) returned true
+      :shorten => ui.is_pressed(key: :char('-')) returned true
+    }
+  }
+
+  claim Session.change_length.calls.size <= 1
+
+  // No press of one of those keys is read and then dropped.
+  claim after ui.is_pressed(key, _, _) returned true {
+    key is not :char('+' | '=' | '-') or Session.change_length called
+  }
+
   // The screen isn't closed on a session that's still going.
   claim if ui.quit called { app.session.status is :over }
 
