@@ -10,11 +10,19 @@ const slowest_frame = 250ms
 // longer. They were meant for the old screen.
 const thaw_time = 100ms
 
-pub shared port Display = Output { is_frozen, begin_frame, end_frame, hold_back, take_held }
+pub shared port Display = Output {
+  is_frozen,
+  frames_sent,
+  begin_frame,
+  end_frame,
+  hold_back,
+  take_held,
+}
 
 pub data Output {
   frame_begun: MonotonicTime? = none,
   freeze_ended: MonotonicTime? = none,
+  frame_count: Int = 0,
   held: Text = "",
 }
 
@@ -23,10 +31,13 @@ pub fn Output.is_frozen(self, now: MonotonicTime) -> Bool {
   @frame_begun is not none or (@freeze_ended is some(ended) and now < ended + thaw_time)
 }
 
+pub fn Output.frames_sent(self) -> Int { @frame_count }
+
 fn Output.begin_frame(edit self, now: MonotonicTime) { @frame_begun = now }
 
 fn Output.end_frame(edit self, now: MonotonicTime) {
   if @frame_begun.take() is some(begun) and now - begun > slowest_frame { @freeze_ended = now }
+  @frame_count += 1
 }
 
 fn Output.hold_back(edit self, text: Str) { @held += text }

@@ -48,7 +48,8 @@ fn run_on_screen(edit app: App, phrases: Deck, before_closing: fn(edit Session))
     screen => with ScreenIo = screen.io(), Display = Output {} {
       view_ending = with ScreenIo = WatchedScreen {} {
         ui.run(edit app, options, (edit draft, edit provider) => with ui.View = edit provider {
-          view.show(edit draft, phrases, is_frozen: Display.is_frozen(Clock.monotonic()))
+          is_frozen = Display.is_frozen(Clock.monotonic())
+          view.show(edit draft, phrases, is_frozen, Display.frames_sent())
         })
       }
 

@@ -1281,3 +1281,14 @@ test "a minute less is refused if it would cut the prompt off" with scenarios {
     expect report_in("drill-reports.txt").starts_with("Time:     2:03 of 3:00\n")
   })
 }
+
+// There's a rest from 1:41 to 1:48, since Five's repeat would take the room that Six is owed.
+test "Space marks a repeat that a + has started just if it has been on the screen" with scenarios {
+  with_progress(6, numbers[..5].map(phrase => "1 | {phrase}\n").join(""), () => {
+    program = ride_for(0s, "{carry_on} --minutes 2")
+    wait_until_left(program, "0:17")
+    (first, second) = each(("+ ", ""), ("p+ ", ""), ("+", " "), ("p+", " "))
+    expect screen_after(program, first).contains("Five")
+    expect screen_after(program, second).contains("MISSED") == (second == " ")
+  })
+}

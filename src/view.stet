@@ -30,18 +30,22 @@ pub data App {
   last_tick: Duration = 0s,
   // The prompt of the last poster that was drawn, if it had one.
   last_drawn: Prompt? = none,
+  // How many frames had been sent when a change of length last started a prompt. Keys that arrive
+  // together are all handled before the next.
+  frames_before_prompt: Int? = none,
   // The last change of length that was asked for, if it was refused.
   refusal: Refusal? = none,
 }
 
 // This runs again after every key or timer, so change the session only inside a handler, such as
 // `if ui.is_pressed(…)` or `if ui.every(…)`. While `is_frozen`, what's drawn isn't reaching the
-// player.
-pub fn show(edit app: App, phrases: Deck, is_frozen: Bool) {
+// player. `frames_sent` counts the frames that the terminal has taken.
+pub fn show(edit app: App, phrases: Deck, is_frozen: Bool, frames_sent: Int) {
   // A miss is marked only against a prompt that has been drawn. On a frozen terminal, some of its
   // time must also have passed, or it may never have got through.
   claim before Session.mark_miss(marked) {
     marked.showing() == old app.last_drawn
+      and old app.frames_before_prompt != frames_sent
       and (not is_frozen or marked.showing()?.start != marked.clock)
   }
 
@@ -49,7 +53,8 @@ pub fn show(edit app: App, phrases: Deck, is_frozen: Bool) {
   claim before Session.mark_miss(_) { ui.is_pressed(key: :char(' ')) returned true }
   claim if not is_frozen
       and (old app.session).showing() is some(prompt)
-      and old app.last_drawn == prompt {
+      and old app.last_drawn == prompt
+      and old app.frames_before_prompt != frames_sent {
     after ui.is_pressed(key, _, _) returned true { key != :char(' ') or Session.mark_miss called }
   }
 
@@ -79,8 +84,8 @@ pub fn show(edit app: App, phrases: Deck, is_frozen: Bool) {
   // The screen isn't closed on a session that's still going.
   claim if ui.quit called { app.session.status is :over }
 
-  handle_keys(edit app.session, is_prompt_seen: app.is_prompt_seen(is_frozen))
-  handle_length_keys(edit app)
+  handle_keys(edit app.session, is_prompt_seen: app.is_prompt_seen(is_frozen, frames_sent))
+  handle_length_keys(edit app, frames_sent)
   if app.session.status is :over { return ui.quit() }
 
   ui.column(height: :fill, padding: (1, 0), () => {
@@ -100,9 +105,11 @@ pub fn show(edit app: App, phrases: Deck, is_frozen: Bool) {
 }
 
 // A terminal that froze before any of a prompt's time had passed may still show the one before.
-fn App.is_prompt_seen(self, is_frozen: Bool) -> Bool {
+fn App.is_prompt_seen(self, is_frozen: Bool, frames_sent: Int) -> Bool {
   prompt = @session.showing() else return false
-  @last_drawn == prompt and (not is_frozen or @session.clock > prompt.start)
+  @last_drawn == prompt
+    and @frames_before_prompt != frames_sent
+    and (not is_frozen or @session.clock > prompt.start)
 }
 
 // The session's clock runs only while the whole poster is on the screen.
@@ -183,10 +190,12 @@ fn handle_keys(edit session: Session, is_prompt_seen: Bool) {
   }
 }
 
-fn handle_length_keys(edit app: App) {
+fn handle_length_keys(edit app: App, frames_sent: Int) {
   if not app.session.is_adjustable() { return }
   change = pressed_change() else return
+  before = app.session.showing()
   is_changed = app.session.change_length(change)
+  if app.session.showing() != before { app.frames_before_prompt = frames_sent }
   app.refusal = if is_changed { none } else { Refusal { change, at: ui.elapsed() } }
 }
 

@@ -5,7 +5,7 @@ import ./large_digits
 import ./planner { Bounds }
 
 // A five-minute session of one phrase, whose first repeat runs from 23s to 35s.
-type Bike { app: App, phrases: Deck, screen: ui.Session }
+type Bike { app: App, phrases: Deck, screen: ui.Session, frames_sent: Int = 0 }
 
 // The usual screen here is too low for large digits, so the countdown can be read as text.
 fn Bike.new(size: (Int, Int) = (80, 8), situation: Str = "Opponent behind") -> Bike {
@@ -18,9 +18,10 @@ fn Bike.new(size: (Int, Int) = (80, 8), situation: Str = "Opponent behind") -> B
 
 fn Bike.look(edit self) -> Text {
   frame = @screen.render((edit provider) => with ui.View = edit provider {
-    show(edit @app, @phrases, is_frozen: false)
+    show(edit @app, @phrases, is_frozen: false, frames_sent: @frames_sent)
   })
 
+  @frames_sent += 1
   frame.text()
 }
 
