@@ -45,6 +45,7 @@ With `+`, `=` and `-`:
 - A prompt that a `+` starts in a paused rest is shown at once, and its time starts when the player resumes. It then holds the length as any other prompt does.
 - A refusal takes the place of the count of phrases, beside any "PAUSED". Its two seconds are real ones, so they pass in a pause too. A press that's carried out clears it.
 - While the status line says "LAST ONE", the keys show no refusal, and the key help leaves them out.
+- In a window under 60 columns, their help has a row of its own, and is left out while the prompt or the timeline needs that row.
 
 With `--progress`:
 - The progress file has no comments, so a line that begins with `#` is a bad line. A save writes every line in its cleaned form, and drops the blank ones.

@@ -4,13 +4,19 @@ A timed prompter for a soccer player who is learning the team's calls on an exer
     stet build
     tmp/main phrases/spanish.txt --minutes 10
 
-A session lasts up to 20 minutes, unless `--minutes` gives another number from 2 to 1440. Use a large terminal font, since the layout shrinks to fit.
+A session lasts up to 20 minutes, unless `--minutes` gives another number from 2 to 1440, or the player changes it from the saddle. Use a large terminal font, since the layout shrinks to fit.
 
 | Key | What it does |
 |-|-|
-| Space | Starts the session. After that, it marks the phrase on the screen as missed. A phrase that isn't marked counts as said. |
+| Space | Starts the session. From one second in, it marks the phrase on the screen as missed. A phrase that isn't marked counts as said. |
 | p | Pauses and resumes. |
 | q | Finishes after this prompt. Press it again, or Ctrl-C, to stop at once. It also stops at once during a pause or a rest. |
+| + or = | Adds a minute to this session. |
+| - | Takes a minute off. |
+
+The length can be changed on the first screen, in a prompt, in a rest or in a pause, but not while the status line says "LAST ONE". The time left and the plan change at once, and the report gives the length as it stood at the end. In a rest the next prompt is chosen afresh, so it may start at once, or the session may end.
+
+The status line says "Can't lengthen" or "Can't shorten", and nothing changes, if the length would leave 2 to 1440 minutes, or if it would be too short for the time already ridden, the prompt on the screen or the first repeats of a phrase that was taught.
 
 ## For the tutor
 Write a UTF-8 text file with a phrase on each line. They are introduced from the top, at about one a minute.
@@ -61,26 +67,28 @@ A new phrase is shown with its call for 7s. A repeat counts down, and then shows
 - A carried phrase isn't introduced, and is owed no repeats. It starts with a repeat at its saved level. Of those that fit, the lowest level goes first, and then the earliest line of the progress file. After three of them since the last introduction, or the start, the first new phrase goes ahead if it fits.
 - A new phrase is owed its first two repeats. No prompt starts unless it ends in time and leaves each phrase that's then owed a repeat enough room: its own gaps, and 12s for every repeat that's owed to any phrase. The gap between its two is taken to be as long as it would be if the first had waited for all the others.
 
-The timeline at the bottom of the screen shows the whole plan, and is rearranged at each miss.
+The timeline at the bottom of the screen shows the whole plan, and is rearranged at each miss and each change of length.
 
 ## What's proved, and what's tested
-These are proved, for any number of phrases, any length, any carried levels, any misses and any order of Space, p and q. The numbers are those of the rules in NOTES.md.
+These are proved, for any number of phrases, any length, any carried levels, any misses and any order of Space, p, q, +, = and -. The numbers are those of the rules in NOTES.md.
 
 | Rule | What's proved | Where the proof stops |
 |-|-|-|
 | 1 | Prompts never overlap. | |
 | 2 | Each prompt ends within the session. It appears with none of its time used, and stays until the session's clock reaches its end, unless it's stopped. The only one of those keys that stops it is a q after another q or in a pause. The clock never runs ahead of the time that passed, or by more than a quarter of a second at once. It stands still while the session is paused, while the prompt is judged too large for the window, and while the terminal is judged frozen. If a poster's words fit the area that it's given, each row that's drawn is placed wholly inside it, large digits included. | Time is measured in beats, as NOTES.md says. It's only tested that the area is as large as it was judged to be, that the rows have all of the text and are all drawn, that a freeze is noticed, and that no other part of the view moves the clock. Ctrl-C and signals end the session from outside. |
 | 3, 11 | In a session that runs to its end, every phrase that was introduced has been asked at least twice, however many were carried. A session of two minutes or more begins at once, with a carried phrase if there is one, and otherwise by introducing a phrase. | That later phrases come when there's room is only tested, and so are the turns that carried and new phrases take. |
-| 4 | A missed phrase's next repeat has the longest answering time. If it's the next prompt, it starts 15s after the miss's prompt, or as soon after that as the screen is free. | How many other prompts go first is only tested. A late miss may not come back. |
+| 4 | A missed phrase's next repeat has the longest answering time. If it's the next prompt, it starts 15s after the miss's prompt, or as soon after that as the screen is free. If the length changes in the rest between them, it starts no earlier than that change. | How many other prompts go first is only tested. A late miss may not come back. |
 | 5 | A phrase that was said gets a longer level's gap and less time, up to the last level, and really waits at least as long as it just did. No repeat starts before its level's gap has passed since the phrase's last prompt in that session. | |
 | 6 | The poster, which is the middle of the screen, has the situation and the seconds left for all of the answering time, and the call only for the 4s after that. During a rest it has no phrase. | The proof ends at the words that are handed over to be drawn. Their layout, the large digits and the rest of the screen are only tested. |
-| 7 | The poster's phrase is the one that a miss is booked against. A Space that's read during a repeat marks it, once the repeat has been judged to fit and unless the terminal is judged frozen. Nothing else marks a miss, and a repeat that has never fitted can't be marked. No key or lapse of time loses a miss. A report is written only once the last miss is recorded, from a count of each phrase's misses that matches the record. | The report's text, with the marks in order, is only tested. So is its being saved and printed on every way out, which repeat a Space marks during a freeze, and that no other part of the view changes which repeat counts as having fitted. |
+| 7 | The poster's phrase is the one that a miss is booked against. A Space that's read during a repeat marks it, once the clock has reached one second and the repeat has been judged to fit, unless the terminal is judged frozen or a change of length started the repeat since the last frame. Nothing else marks a miss, none is marked in the first second, and a repeat that has never fitted can't be marked. No key or lapse of time loses a miss. A report is written only once the last miss is recorded, from a count of each phrase's misses that matches the record. | The report's text, with the marks in order, is only tested. So is its being saved and printed on every way out, which repeat a Space marks during a freeze or straight after a +, and that no other part of the view changes which repeat counts as having fitted. |
 | 9 | The check of the report file passes no bytes to be added to it, never finishes a save, and has no call that removes, renames or cuts a file. | That the library's calls then leave the disk as it was is only tested. So is which files are refused. |
 | 10 | A carried phrase is first asked at its saved level, and each later repeat has the level that its last answer leads to. Levels are worked out only once the last miss is recorded. Each phrase that was asked gets the level that follows its last repeat, and merging those into the saved ones loses, adds or changes no other. The check of the progress file finishes no save. | Reading and writing the lines, their order, and finding which phrases are carried are only tested. So is that the merged levels reach the file on every way out, and when sessions overlap, and which files are refused. |
+| 12 | A + or = that's carried out adds exactly a minute, and a - takes exactly one off. One that isn't changes nothing in the session, and nothing else that a session does changes its length. Each press that's read asks for one change, and no other key does. Until the last prompt is asked for, a minute can always be added up to 1440, and taken off down to 2 if the planner finds room. Neither key ends a pause. | It's only tested that the status line and the report print that length, that the plan follows it, and that a refusal is shown. The exact amount of room is compared with the model. |
+| 13 | Without a change of length, a session keeps its length, and chooses a prompt only as the one before is recorded. | That the ride and its screens are otherwise the same is only tested. |
 
 The tests cover where those proofs stop:
-- The schedule is compared with a plain model, which checks which of the prompts that fit goes next.
-- A player who sees only the terminal rides the whole program in simulation, with generated misses, pauses, small windows, freezes and ways of ending. The saved report and levels have to match their own notes.
+- The schedule is compared with a plain model, which checks which of the prompts that fit goes next, and which changes of length are refused.
+- A player who sees only the terminal rides the whole program in simulation, with generated misses, pauses, changes of length, small windows, freezes and ways of ending. The saved report and levels have to match their own notes.
 - The screen is read back at many sizes, and each large digit is compared with a picture.
 - Each kind of report file is tried in folders with and without permission, and while another session saves.
 - Progress is saved while other sessions end and start, and with files that go bad, locks, signals, and disks that are full or have hung. A script ends two sessions on a file of 100,000 lines.
@@ -96,7 +104,7 @@ Nothing is proved about panics. Indexes and arithmetic that aren't proved safe a
 | pace.stet | The levels, and the stages of a prompt |
 | planner.stet | Choosing the next prompt |
 | drill.stet | A session's run of prompts, and the claims about it |
-| session.stet | The clock, pausing and marking a miss |
+| session.stet | The clock, pausing, marking a miss and changing the length |
 | view.stet, poster.stet, timeline.stet | The keys and the screen, helped by large_digits.stet and clock_text.stet |
 | display.stet | Coping with a terminal that has stopped taking output |
 | report.stet | The report's text |
