@@ -583,7 +583,7 @@ fn ride(steps: [(HalfSeconds, Action)], last_keys: Str, ending: Ending, levels: 
     end_ride(edit rider, last_keys, ending)
     expect rider.program.wait_for_exit(1s) is not none
     expect_report_of(rider.notes, before, rider.minutes)
-    if ending is :runs_out { expect_first_repeats(rider.notes) }
+    if ending is :runs_out and not rider.has_quit_in_rest { expect_first_repeats(rider.notes) }
     expect read_file("me.txt")
       == levels.map(_ => progress_file(expected_levels(rider.notes, before)))
   })

@@ -25,6 +25,8 @@ pub type Player {
   pub readonly notes: List<Note> = [],
   // The session's length, going by the presses that weren't refused.
   pub readonly minutes: Int = first_minutes,
+  // A q in a rest ends the session at once, so a p that follows can't take it back.
+  pub readonly has_quit_in_rest: Bool = false,
   // The phrases that the player knows from earlier rides.
   known: List<Int>,
   showing: Note? = none,
@@ -62,6 +64,7 @@ pub fn Player.press(edit self, keys: Str) {
     note.is_missed = note.is_repeat
   }
 
+  if keys.contains("q") and @look().contains("KEEP PEDALING") { @has_quit_in_rest = true }
   @program.type_text(keys)
 }
 
