@@ -70,21 +70,27 @@ A new phrase is shown with its call for 7s. A repeat counts down, and then shows
 The timeline at the bottom of the screen shows the whole plan, and is rearranged at each miss and each change of length.
 
 ## What's proved, and what's tested
-These are proved, for any number of phrases, any length, any carried levels, any misses and any order of Space, p, q, +, = and -. The numbers are those of the rules in NOTES.md.
+The numbers are those of the rules in NOTES.md. The proofs hold for any number of phrases, any length, any carried levels and any misses, and whenever the player pauses, finishes or changes the length.
 
-| Rule | What's proved | Where the proof stops |
+| Rule | What's proved | What's only tested |
 |-|-|-|
 | 1 | Prompts never overlap. | |
-| 2 | Each prompt ends within the session. It appears with none of its time used, and stays until the session's clock reaches its end, unless it's stopped. The only one of those keys that stops it is a q after another q or in a pause. The clock never runs ahead of the time that passed, or by more than a quarter of a second at once. It stands still while the session is paused, while the prompt is judged too large for the window, and while the terminal is judged frozen. If a poster's words fit the area that it's given, each row that's drawn is placed wholly inside it, large digits included. | Time is measured in beats, as NOTES.md says. It's only tested that the area is as large as it was judged to be, that the rows have all of the text and are all drawn, that a freeze is noticed, and that no other part of the view moves the clock. Ctrl-C and signals end the session from outside. |
-| 3, 11 | In a session that runs to its end, every phrase that was introduced has been asked at least twice, however many were carried. A session of two minutes or more begins at once, with a carried phrase if there is one, and otherwise by introducing a phrase. | That later phrases come when there's room is only tested, and so are the turns that carried and new phrases take. |
-| 4 | A missed phrase's next repeat has the longest answering time. If it's the next prompt, it starts 15s after the miss's prompt, or as soon after that as the screen is free. If the length changes in the rest between them, it starts no earlier than that change. | How many other prompts go first is only tested. A late miss may not come back. |
-| 5 | A phrase that was said gets a longer level's gap and less time, up to the last level, and really waits at least as long as it just did. No repeat starts before its level's gap has passed since the phrase's last prompt in that session. | |
-| 6 | The poster, which is the middle of the screen, has the situation and the seconds left for all of the answering time, and the call only for the 4s after that. During a rest it has no phrase. | The proof ends at the words that are handed over to be drawn. Their layout, the large digits and the rest of the screen are only tested. |
-| 7 | The poster's phrase is the one that a miss is booked against. A Space that's read during a repeat marks it, once the clock has reached one second and the repeat has been judged to fit, unless the terminal is judged frozen or a change of length started the repeat since the last frame. Nothing else marks a miss, none is marked in the first second, and a repeat that has never fitted can't be marked. No key or lapse of time loses a miss. A report is written only once the last miss is recorded, from a count of each phrase's misses that matches the record. | The report's text, with the marks in order, is only tested. So is its being saved and printed on every way out, which repeat a Space marks during a freeze or straight after a +, and that no other part of the view changes which repeat counts as having fitted. |
-| 9 | The check of the report file passes no bytes to be added to it, never finishes a save, and has no call that removes, renames or cuts a file. | That the library's calls then leave the disk as it was is only tested. So is which files are refused. |
-| 10 | A carried phrase is first asked at its saved level, and each later repeat has the level that its last answer leads to. Levels are worked out only once the last miss is recorded. Each phrase that was asked gets the level that follows its last repeat, and merging those into the saved ones loses, adds or changes no other. The check of the progress file finishes no save. | Reading and writing the lines, their order, and finding which phrases are carried are only tested. So is that the merged levels reach the file on every way out, and when sessions overlap, and which files are refused. |
-| 12 | A + or = that's carried out adds exactly a minute, and a - takes exactly one off. One that isn't changes nothing in the session, and nothing else that a session does changes its length. Each press that's read asks for one change, and no other key does. Until the last prompt is asked for, a minute can always be added up to 1440, and taken off down to 2 if the planner finds room. Neither key ends a pause. | It's only tested that the status line and the report print that length, that the plan follows it, and that a refusal is shown. The exact amount of room is compared with the model. |
-| 13 | Without a change of length, a session keeps its length, and chooses a prompt only as the one before is recorded. | That the ride and its screens are otherwise the same is only tested. |
+| 2 | A prompt ends within the session, and gets all of its time unless the player stops it. Neither a miss, a pause nor a change of length takes it away, and q does so only after another q or in a pause. | |
+| 2 | The clock never runs ahead of real time, as measured in the beats that NOTES.md describes. It stands still in a pause, while the prompt is judged too large for the window, and while the terminal is judged frozen. | That the window's size is judged rightly, and that a freeze is noticed. |
+| 3, 11 | In a session that runs to its end, every phrase that was introduced has been asked at least twice, however many were carried. If its length isn't changed first, a session begins at once, with a carried phrase if there is one. | That the session goes on while more prompts fit, when no first repeat is owed. The turns that carried and new phrases take. |
+| 4 | A missed phrase's next repeat has the longest answering time. It starts 15s after the missed prompt ends, unless other prompts go first or the length changes after that. | How many other prompts go first. A late miss may not come back at all. |
+| 5 | A phrase that was said gets a longer gap and less time, up to the last level, and waits at least as long as it just did. Within a session, no repeat comes early. | |
+| 6 | A repeat has the situation and the countdown for all of the answering time, and the call only for the 4s after that. A rest shows no phrase. | |
+| 7 | Only Space marks a miss, and never in the first second. The miss goes against the phrase that's showing, and can't then be lost from the session's record. The report is made from a count of each phrase's misses that matches that record. | That Space is ignored only when NOTES.md says so. Which repeat it marks during a freeze, in a window that's too small, or straight after a +. |
+| 9 | The check of the report file never asks to add to a file, or to replace, remove, rename or cut one. | That the library then leaves the disk as it was. |
+| 10 | A carried phrase is first asked at its saved level. Each phrase that was asked gets the level that its last answer leads to, and merging those levels into the saved ones loses, adds or changes no other. The check of the progress file finishes no save. | Finding which phrases are carried, the order of the lines, and sessions that overlap. |
+| 12 | Only +, = and - change the length. A change is exactly a minute, and one that's refused changes nothing. A change doesn't end a pause. Unless the status line says "LAST ONE", a minute can always be added up to 1440, or taken off down to 2 if the schedule finds room. | That room is judged as "The schedule" says, that the plan follows the new length, and that a refusal is shown. |
+| 13 | Without those keys, a session keeps its length, and never reconsiders its next prompt. | That the ride and its screens are otherwise the same. |
+
+Three gaps are shared by all of the rules, and are only tested:
+- **The keys.** The proofs say what a miss, a pause, a q or a change of length does to the session. They don't say that each key is read whenever it should be, or that the code for the keys and the screen does nothing besides, such as ending a prompt or a pause, or moving the clock. Ctrl-C and signals end the session from outside.
+- **What's shown.** The proofs end at the words and numbers that are handed over. It's proved that a prompt which fits is placed wholly inside its area, but not that all of its text is drawn. Nor is the text of the status line or the report, including the length that they give.
+- **The files.** Nothing is proved about reading the options, the phrases (rule 8) or the progress file, about which files are refused, or that the report and the levels are saved on every way out.
 
 The tests cover where those proofs stop:
 - The schedule is compared with a plain model, which checks which of the prompts that fit goes next, and which changes of length are refused.
@@ -92,7 +98,7 @@ The tests cover where those proofs stop:
 - The screen is read back at many sizes, and each large digit is compared with a picture.
 - Each kind of report file is tried in folders with and without permission, and while another session saves.
 - Progress is saved while other sessions end and start, and with files that go bad, locks, signals, and disks that are full or have hung. A script ends two sessions on a file of 100,000 lines.
-- Reading the phrases (rule 8), the options and the timeline are only tested, and scripts ride, freeze and suspend the built program in real time.
+- The file of phrases, the options and the timeline have tests of their own, and scripts ride, freeze and suspend the built program in real time.
 
 Nothing is proved about panics. Indexes and arithmetic that aren't proved safe are checked at run time.
 
