@@ -1292,3 +1292,24 @@ test "Space marks a repeat that a + has started just if it has been on the scree
     expect screen_after(program, second).contains("MISSED") == (second == " ")
   })
 }
+
+const one_at_five = "5 | One | Uno\n"
+
+fn expect_miss_saved() {
+  expect report_in("drill-reports.txt")
+    .contains("Still being missed\n  Uno  (One)\n      ✗   missed 1 of 1")
+  expect read_file("me.txt") == "1 | One | Uno\n"
+}
+
+test "Ctrl-Z on a frozen terminal doesn't keep a shutdown from saving the ride" with scenarios {
+  with_progress(1, one_at_five, () => {
+    program = miss_first()
+    expect screen_after(program, "p").contains("PAUSED")
+    ScrollLock.set(true)
+    program.type_text("\x1a")
+    _ = tasks.sleep(2s)
+    leave_by(each(WayOut.terminated, WayOut.hung_up), program)
+    expect program.wait_for_exit(10s) is not none
+    expect_miss_saved()
+  })
+}

@@ -24,6 +24,21 @@ def launched(*arguments):
         program.kill()
 
 
+@contextlib.contextmanager
+def in_shell(commands):
+    """Like `launched`, but under a shell with job control, which Ctrl-Z needs. Gives the two ends of
+    the terminal."""
+    keyboard, terminal = pty.openpty()
+    fcntl.ioctl(terminal, termios.TIOCSWINSZ, struct.pack("4H", 24, 80, 0, 0))
+    shell = subprocess.Popen(["sh", "-mc", commands], preexec_fn=lambda: os.login_tty(terminal))
+    try:
+        wait_for(keyboard, b"READY", 30)
+        yield keyboard, terminal
+    finally:
+        os.close(keyboard)  # This hangs up on whatever is still running.
+        shell.wait()
+
+
 def wait_for(keyboard, text, seconds):
     """Reads the program's output until it has written `text`."""
     deadline = time.monotonic() + seconds
