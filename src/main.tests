@@ -2,6 +2,7 @@
 import file_details
 import system { FakeDisk }
 import tasks
+import unix
 import extra/tui
 import server/scenarios {
   CommandResult, HostProcess, becomes_true, read_file, run_command, start_command, write_file,
@@ -1312,4 +1313,60 @@ test "Ctrl-Z on a frozen terminal doesn't keep a shutdown from saving the ride" 
     expect program.wait_for_exit(10s) is not none
     expect_miss_saved()
   })
+}
+
+// What can reach the program between a freeze and a shutdown.
+type Event = ctrl_z | ctrl_l | ctrl_c | p | q | plus | resized | continued | thawed | frozen(Room)
+type Events = List<Event> where it.size <= 5
+type Room = Int where 0 <= it <= 300
+
+table Shutdown | signals: List<unix.SignalKind> {
+  terminated   | [:term]
+  hung_up      | [:hup]
+  interrupted  | [:int]
+  quit         | [:quit]
+  by_systemd   | [:term, :cont]
+}
+
+fn expect_ride_survives(room: Size, events: [Event], shutdown: Shutdown) {
+  with_progress(1, one_at_five, () => {
+    program = miss_first()
+    expect screen_after(program, "p").contains("PAUSED")
+    ScrollLock.set_after(room)
+    for event in events {
+      match event {
+        :ctrl_z => program.type_text("\x1a")
+        :ctrl_l => program.type_text("\x0c")
+        :ctrl_c => program.type_text("\x03")
+        :p => program.type_text("p")
+        :q => program.type_text("q")
+        :plus => program.type_text("+")
+        :resized => program.resize(70, 20)
+        :continued => program.signal(:cont)
+        :thawed => ScrollLock.set(false)
+        :frozen(more_room) => ScrollLock.set_after(more_room)
+      }
+
+      _ = tasks.sleep(600ms)
+    }
+
+    // A real program is ended once its time to stop is up, but a simulated one isn't.
+    for signal in shutdown.signals { program.signal(signal) }
+    if program.wait_for_exit(time_to_stop) is none { program.signal(:kill) }
+    expect_miss_saved()
+  })
+}
+
+test "a shutdown saves the ride, whatever has happened since the terminal froze" (
+  room: Room,
+  events: Events,
+  shutdown: Shutdown,
+) with scenarios {
+  expect_ride_survives(room, events, shutdown)
+}
+
+// The terminal stops before a write, or partway through the first or the second.
+test "a shutdown saves the ride, wherever in its output the terminal stopped" with scenarios {
+  events: List<Event> = each([], [:ctrl_z], [:ctrl_l], [:continued])
+  expect_ride_survives(each(0, 4, 12, 60), events, each(Shutdown.terminated, Shutdown.by_systemd))
 }

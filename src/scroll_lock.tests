@@ -1,13 +1,22 @@
-// A terminal that can stop taking output, as a console does while Scroll Lock is on.
+// A terminal that can stop taking output, as a console does while Scroll Lock is on. One behind a
+// connection that has stalled first takes as much as its buffer has room for.
 import system { Stdout }
 import tasks
 
-pub shared port ScrollLock = Key { set, is_on }
+pub shared port ScrollLock = Key { set, set_after, accept }
 
-pub data Key { is_down: Bool = false }
+pub data Key { is_down: Bool = false, room: Size = 0 }
 
-pub fn Key.set(edit self, is_down: Bool) { @is_down = is_down }
-pub fn Key.is_on(self) -> Bool { @is_down }
+pub fn Key.set(edit self, is_down: Bool) { (@is_down, @room) = (is_down, 0) }
+pub fn Key.set_after(edit self, room: Size) { (@is_down, @room) = (true, room) }
+
+// Returns how many of these bytes the terminal takes now.
+pub fn Key.accept(edit self, count: Size) -> Size {
+  if not @is_down { return count }
+  accepted = min(count, @room)
+  @room -= accepted
+  accepted
+}
 
 pub data LockableOutput {}
 
@@ -16,15 +25,25 @@ pub LockableOutput is Stdout {
 
   // This blocks every task, so that nothing more happens before the program is killed.
   fn write(self, data: [u8]) {
-    if ScrollLock.is_on() { tasks.quit(137) }
+    if ScrollLock.accept(data.size) < data.size { tasks.quit(137) }
     Stdout.write(data)
   }
 
+  // A write that has begun gets `more_ms` to finish after a cancel.
   fn write_unbuffered(self, data: [u8], more_ms: Int) -> Stdout.write_unbuffered {
-    while ScrollLock.is_on() {
-      if tasks.sleep(10ms) is not :woke { return :canceled }
+    var sent = wait_for_room(data.size)
+    if 0 < sent < data.size {
+      sent += tasks.uncanceled(Duration.from_ms(more_ms), () => wait_for_room(data.size - sent))
     }
 
-    Stdout.write_unbuffered(data, more_ms)
+    if sent == data.size { return Stdout.write_unbuffered(data, more_ms) }
+    if sent == 0 { :canceled } else { :torn(sent) }
   }
+}
+
+// Returns how many of these bytes were taken before any cancel.
+fn wait_for_room(count: Size) -> Size {
+  var sent = ScrollLock.accept(count)
+  while sent < count and tasks.sleep(10ms) is :woke { sent += ScrollLock.accept(count - sent) }
+  sent
 }

@@ -10,9 +10,20 @@ import time
 from rider import in_shell, wait_for
 
 
-def freeze_and_suspend(keyboard, terminal):
+def freeze(_, terminal):
     termios.tcflow(terminal, termios.TCOOFF)
+
+
+def freeze_and_suspend(keyboard, terminal):
+    freeze(keyboard, terminal)
     os.write(keyboard, b"\x1a")
+
+
+def fill_buffer(keyboard, _):
+    """Has the screen redrawn while nobody reads it, so that the terminal stops within a frame."""
+    for _ in range(100):
+        os.write(keyboard, b"\x0c")
+        time.sleep(0.02)
 
 
 def wait_for_exit(pid):
@@ -29,6 +40,8 @@ def wait_for_exit(pid):
 cases = [
     (freeze_and_suspend, [signal.SIGTERM]),
     (freeze_and_suspend, [signal.SIGHUP]),
+    (freeze, [signal.SIGTERM, signal.SIGCONT]),  # as systemd stops a program
+    (fill_buffer, [signal.SIGTERM]),
 ]
 
 with open("calls.txt", "w") as file:
