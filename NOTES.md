@@ -18,6 +18,7 @@
 11. Carried phrases never cost a new phrase its first repeats.
 12. The length that I see, and that my tutor reads, is the one that I started with, changed by exactly the presses that were carried out.
 13. If I never press `+`, `=` or `-`, my ride is as it would be without those keys.
+14. Short of a power cut or an outright kill, my report and levels are saved however the ride ends.
 
 ## Other rules
 - A phrase's first repeats are two, and they outrank a late miss. So a phrase that's missed in about the last minute may not come back, and the report then lists it as still being missed.
@@ -30,7 +31,7 @@
 - The clock moves in beats of a tenth of a second, and a prompt's time starts at the beat that first draws it. So a session can take a tenth of a second longer for each prompt and rest. The beat in which the clock starts or goes on again, or in which a `+` starts a prompt, counts in full. After a suspension or a long wait for the plan, that's a quarter of a second.
 - During a rest or a pause, q ends the session at once. Pausing cancels an earlier q.
 - Only the player's second q, a q during a pause, Ctrl-C, a signal or a closed terminal can cut a prompt short. That prompt is left out of the report, unless it was marked as missed.
-- Keys that are typed while the terminal takes no output act once it does again. A freeze isn't noticed unless it holds up a change of the screen for more than a quarter of a second. A connection that buffers the output, as ssh does, hides a freeze until its buffer is full.
+- Keys that are typed while the terminal takes no output act once it does again, and so does Ctrl-Z. A signal doesn't wait for that. A freeze isn't noticed unless it holds up a change of the screen for more than a quarter of a second. A connection that buffers the output, as ssh does, hides a freeze until its buffer is full.
 - A session that's stopped before anything is recorded leaves no report. No draft is saved along the way, so a power cut or an outright kill may lose the report.
 - A report is never added to the file of phrases. One that can't be saved at the end, or whose file is then kept locked for 2s, is still printed.
 - A report file that may be written but not read is refused too, and so is a named pipe, since a report can't be added to either. A stream such as /dev/stderr will do. Free space isn't checked.

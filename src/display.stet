@@ -1,7 +1,8 @@
 // Stands between term_ui and the terminal, which can stop taking output, as a console does under
-// Scroll Lock. term_ui's timers carry on regardless, so the view has to be told. And its parting
-// write would block the whole program, so that has to wait until the report is safe.
+// Scroll Lock. term_ui's timers carry on regardless, so the view has to be told. And until the ride
+// is saved, no write may wait for the terminal in a way that a signal can't end.
 import screen_io { ScreenIo }
+import system { Stdout }
 
 // A frame that takes longer than this to be accepted was held up by a freeze.
 const slowest_frame = 250ms
@@ -9,6 +10,9 @@ const slowest_frame = 250ms
 // Keys that are typed during a freeze are read only after it, so it counts as lasting this much
 // longer. They were meant for the old screen.
 const thaw_time = 100ms
+
+const leave_screen = "\x1b[0m\x1b[?7h\x1b[?25h\x1b[?1049l"
+const enter_screen = "\x1b[?1049h"
 
 pub shared port Display = Output {
   is_frozen,
@@ -45,18 +49,39 @@ fn Output.hold_back(edit self, text: Str) { @held += text }
 fn Output.take_held(edit self) -> Text { replace(edit @held, "") }
 
 // Writes what was held back. On a frozen terminal this blocks every task.
-pub fn flush() { ScreenIo.write(Display.take_held()) }
+pub fn flush() { Stdout.write(Display.take_held()) }
+
+// The output for the real screen to use, which a signal can always interrupt. A plain write would
+// block every task, so it's held back to go with the next frame.
+pub data InterruptibleOutput {}
+
+pub InterruptibleOutput is Stdout {
+  fn write(self, data: [u8]) { Display.hold_back(data.utf8_lossy()) }
+
+  fn flush(self) -> Stdout.flush { :done }
+
+  // After a signal, a frame that's half sent gets only a moment to finish.
+  fn write_unbuffered(self, data: [u8], more_ms: Int) -> Stdout.write_unbuffered {
+    Stdout.write_unbuffered(data, min(more_ms, slowest_frame.ms()))
+  }
+}
 
 // Passes calls on to the real screen, and keeps `Display` up to date.
 pub data WatchedScreen {}
 
 pub WatchedScreen is ScreenIo {
-  forward size, palette, is_full_screen, hold, release, read, wait_for_resize
+  forward size, palette, is_full_screen, hold, release, read, wait_for_resize, write
 
-  fn write(self, text: Str) { Display.hold_back(text) }
-
+  // What the real screen writes to make way for the shell is held back until after the suspension.
+  // So this leaves the screen first, and goes back to it just ahead of that.
   fn suspend(self) -> ScreenIo.suspend {
-    flush()
+    match ScreenIo.draw(Display.take_held() + leave_screen) {
+      :done => Display.hold_back(enter_screen)
+      :canceled => return :canceled
+      :timed_out => return :timed_out
+      :malformed => return :malformed
+    }
+
     ScreenIo.suspend()
   }
 

@@ -6,13 +6,13 @@ import cores
 import file_details
 import io
 import screen_io { ScreenIo }
-import system
+import system { Stdout }
 import tasks
 import terminal
 import zone
 import extra/term_ui as ui
 import ./deck { Deck }
-import ./display { Display, Output, WatchedScreen }
+import ./display { Display, InterruptibleOutput, Output, WatchedScreen }
 import ./planner { Bounds, Carried }
 import ./progress { Progress }
 import ./report
@@ -38,26 +38,34 @@ const time_to_stop = 5s
 // has to leave time to print the report after a signal.
 const time_for_lock = 2s
 
-// Takes over the terminal, runs the view until it ends, and then puts the terminal back. Returns
-// the exit code. `before_closing` runs before that last step, which may never end, and while
-// signals are still caught.
-fn run_on_screen(edit app: App, phrases: Deck, before_closing: fn(edit Session)) -> u8 {
+// The list leaves out `Stdout.write` and `Console`, which on a frozen terminal would keep a signal
+// from ending the view.
+fn run_view(edit app: App, phrases: Deck, screen: terminal.Screen) -> ui.Ending
+    uses tasks, settings, Clock, Display, ScreenIo.implement, Signals.received, Stdin,
+      Stdout.implement, Stdout.write_unbuffered, Terminal, Terminal.set_input_mode {
   options = ui.Options { uses_mouse: false }
-  (ending, received) = terminal.full_screen(
-    time_to_stop,
-    screen => with ScreenIo = screen.io(), Display = Output {} {
-      view_ending = with ScreenIo = WatchedScreen {} {
+  with Stdout = InterruptibleOutput {} {
+    with ScreenIo = screen.io() {
+      with ScreenIo = WatchedScreen {} {
         ui.run(edit app, options, (edit draft, edit provider) => with ui.View = edit provider {
           is_frozen = Display.is_frozen(Clock.monotonic())
           view.show(edit draft, phrases, is_frozen, Display.frames_sent())
         })
       }
+    }
+  }
+}
 
-      as_cleanup(() => before_closing(edit app.session))
-      display.flush()
-      view_ending
-    },
-  ) catch e {
+// Takes over the terminal, runs the view until it ends, and then puts the terminal back. Returns
+// the exit code. `before_closing` runs before that last step, which may never end, and while
+// signals are still caught.
+fn run_on_screen(edit app: App, phrases: Deck, before_closing: fn(edit Session)) -> u8 {
+  (ending, received) = terminal.full_screen(time_to_stop, screen => with Display = Output {} {
+    view_ending = run_view(edit app, phrases, screen)
+    as_cleanup(() => before_closing(edit app.session))
+    display.flush()
+    view_ending
+  }) catch e {
     return io.report(1, "drill: can't use the terminal: {e}")
   }
 

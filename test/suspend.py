@@ -12,6 +12,7 @@ with in_shell('"$PROGRAM" calls.txt; sleep 10; echo Resuming; fg') as (keyboard,
     os.write(keyboard, b" ")
     wait_for(keyboard, b"Situation", 30)
     os.write(keyboard, b"\x1a")
+    wait_for(keyboard, b"\x1b[?1049l", 30)  # The shell gets its own screen back.
 
     # The introduction takes 8s, so most of it has to be left after a suspension that's longer.
     wait_for(keyboard, b"Resuming", 60)
