@@ -1370,3 +1370,48 @@ test "a shutdown saves the ride, wherever in its output the terminal stopped" wi
   events: List<Event> = each([], [:ctrl_z], [:ctrl_l], [:continued])
   expect_ride_survives(each(0, 4, 12, 60), events, each(Shutdown.terminated, Shutdown.by_systemd))
 }
+
+const line_endings: List<Text> = [
+  "\n",
+  "\r\n",
+  "\r",
+  "\u{b}",
+  "\u{c}",
+  "\u{85}",
+  "\u{2028}",
+  "\u{2029}",
+]
+
+test "no kind of line ending joins a phrase to a comment" with scenarios {
+  with_files(() => {
+    end = each(line_endings)
+    write_file("pasted.txt", "# Defending{end}Man on | ¡Cuidado!{end}# Attacking\nTurn | ¡Gira!\n")
+    program = launch("pasted.txt")
+    expect screen(program).contains("0 of 2 phrases")
+    expect screen_after(program, " ").lines().any(line => line.trim() == "¡Cuidado!")
+  })
+}
+
+test "a bad line's number counts every kind of ending" with scenarios {
+  with_files(() => {
+    write_file("numbers.txt", "One | Uno\r\nTwo | Dos\u{2028}Three\n")
+    expect refusal_of("numbers.txt").contains("line 3: expected a situation, a | and a call")
+  })
+}
+
+// Checks the first screen's count, and then rides until the first prompt is over.
+fn ride_one_prompt(counted: Str) {
+  program = launch(carry_on)
+  expect screen(program).contains(counted)
+  program.type_text(" ")
+  _ = tasks.sleep(2s)
+  program.type_text("q")
+  expect program.wait_for_exit(10s) == 0
+}
+
+test "a progress file with other line endings is read, and is saved with LF" with scenarios {
+  with_progress(2, "5 | One | Uno\r3 | Two | Dos\r", () => {
+    ride_one_prompt("2 carried, 0 new")
+    expect read_file("me.txt") == "5 | One | Uno\n4 | Two | Dos\n"
+  })
+}
