@@ -1,3 +1,5 @@
+import ./helpers { LineEnding, add_line, is_line_ending }
+
 const spanish: [u8] = embed "../phrases/spanish.txt"
 
 test "phrases keep their order, and comments and blank lines are skipped" {
@@ -104,12 +106,12 @@ fn written(line: Line, number: Int) -> Text {
 }
 
 test "each line is taken, refused by its number, or skipped, as the tutor meant it" (
-  lines: List<(Margin, Line)>,
+  lines: List<(Margin, Line, LineEnding)>,
 ) {
   var text = "", phrases = List<Phrase>(), first_bad: Int? = none
-  for index, (margin, line) in lines {
+  for index, (margin, line, ending) in lines {
     number = index + 1
-    text += "{margin.text}{written(line, number)}\n"
+    add_line(edit text, "{margin.text}{written(line, number)}", ending)
     if line is :forgotten_call(_) and first_bad is none { first_bad = number }
     if line is :phrase(opening) {
       phrases.push(Phrase { situation: situation_on(number, opening), call: "Call {number}" })
@@ -129,8 +131,19 @@ test "of all characters, only 0 to 9 keep a # from beginning a comment" {
   var text = ""
   for code in 0..0x110000 {
     char = Char.of(u32(code)) else continue
-    if char != '\n' { text += "#{char} | Call\n" }
+    if not is_line_ending(char) { text += "#{char} | Call\n" }
   }
 
   expect parse(text).map(phrase => phrase.situation) == List.filled_by(10, digit => "#{digit}")
+}
+
+test "of all characters, just the line endings end a comment" {
+  var text = ""
+  for code in 0..0x110000 {
+    char = Char.of(u32(code)) else continue
+    text += "# Note{char}{code} | Call\n"
+  }
+
+  expect parse(text).map(phrase => phrase.situation.to_int())
+    == [0xa, 0xb, 0xc, 0xd, 0x85, 0x2028, 0x2029]
 }

@@ -8,6 +8,7 @@ import server/scenarios {
   CommandResult, HostProcess, becomes_true, read_file, run_command, start_command, write_file,
 }
 import ./clock_text
+import ./helpers { LineEnding }
 import ./player { Note, Player }
 import ./scroll_lock { Key, LockableOutput, ScrollLock }
 
@@ -1371,20 +1372,9 @@ test "a shutdown saves the ride, wherever in its output the terminal stopped" wi
   expect_ride_survives(each(0, 4, 12, 60), events, each(Shutdown.terminated, Shutdown.by_systemd))
 }
 
-const line_endings: List<Text> = [
-  "\n",
-  "\r\n",
-  "\r",
-  "\u{b}",
-  "\u{c}",
-  "\u{85}",
-  "\u{2028}",
-  "\u{2029}",
-]
-
 test "no kind of line ending joins a phrase to a comment" with scenarios {
   with_files(() => {
-    end = each(line_endings)
+    end = each(LineEnding.all).text
     write_file("pasted.txt", "# Defending{end}Man on | ¡Cuidado!{end}# Attacking\nTurn | ¡Gira!\n")
     program = launch("pasted.txt")
     expect screen(program).contains("0 of 2 phrases")

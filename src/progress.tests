@@ -1,4 +1,5 @@
 import unicode
+import ./helpers { LineEnding, add_line, is_line_ending }
 import ./pace { Answer, Kind, Prompt }
 
 fn entries(saved: Progress) -> List<(Text, Text, Level)> {
@@ -38,6 +39,21 @@ test "a phrase that's listed twice is refused by the later line" {
   expect parse("3 | One | Uno\n3 | One | Un\n3 | one | Uno").size == 3
 }
 
+// A line with no level is blank.
+test "the kinds of line ending change no level and no line's number" (
+  lines: List<(Level?, LineEnding)>,
+) {
+  var text = "", expected = ""
+  for index, (level, ending) in lines {
+    line = if level is some(saved) { "{Int(saved) + 1} | Situation | Call {index}" } else { "" }
+    add_line(edit text, line, ending)
+    if level is not none { expected += "{line}\n" }
+  }
+
+  expect write(parse(text)) == expected
+  expect parse("{text}7 | One | Uno") fails BadLine { number, .. } and number == lines.size + 1
+}
+
 fn expect_read_back(phrases: Deck, level: Level) {
   saved = Map.of(phrases, phrase => (phrase, level))
   expect entries(parse(write(saved))) == entries(saved)
@@ -55,7 +71,7 @@ test "a phrase is read back with any unseen character at its edges" {
   for code in 0..0x110000 {
     char = Char.of(u32(code)) else continue
     is_unseen = char.is_space() or char.is_unsafe_to_print() or unicode.is_default_ignorable(char)
-    if not is_unseen or char == '\n' { continue }
+    if not is_unseen or is_line_ending(char) { continue }
     edge = "{char} {char}"
     expect_read_back(deck.parse("{edge}a{edge}|{edge}b{edge}\n{char}c{char}|{char}d{char}"), :third)
   }
