@@ -28,6 +28,8 @@ Write a UTF-8 text file with a phrase on each line. They are introduced from the
 
 A `#` that's followed directly by a digit is a shirt number, and its line is read like any other. So a comment that starts with a digit needs a space after its `#`, as in `# 10 calls for defenders`.
 
+A line can end with LF, CR LF, a lone CR, a vertical tab, a form feed, U+0085, U+2028 or U+2029, and line numbers in messages count them all. The same goes for the progress file, which is saved with LF.
+
 The report is printed at the end, and added to drill-reports.txt in the current folder, or to the file that `--report` names. It gives each phrase's answers in order, starting with those that are still being missed.
 
     Missed, then said

@@ -27,7 +27,7 @@ Error is Shown {
 
 pub fn parse(text: Str, allows_duplicates: Bool = true) -> Deck {
   var phrases = List<Phrase>(), seen = Set<Phrase>()
-  for index, raw_line in text.lines() {
+  for index, raw_line in lines(text) {
     line = cleaned(raw_line)
     if line.is_empty() or is_comment(line) { continue }
     phrase = parse_phrase(line) catch fault { fail Error.bad_line(index + 1, fault) }
@@ -37,6 +37,13 @@ pub fn parse(text: Str, allows_duplicates: Bool = true) -> Deck {
 
   if phrases.is_empty() { fail Error.no_phrases }
   phrases
+}
+
+// Unlike `Str.lines`, this knows the line breaks that word processors write.
+pub fn lines(text: Str) -> List<Str> {
+  text.split_text("\r\n").flat_map(part => unicode.split_where(part, char => {
+    char is '\n' | '\r' | '\u{b}' | '\u{c}' | '\u{85}' | '\u{2028}' | '\u{2029}'
+  }))
 }
 
 // A # that's followed directly by a digit is a shirt number.

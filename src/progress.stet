@@ -22,7 +22,7 @@ BadLine is Shown {
 
 pub fn parse(text: Str) -> Progress {
   var saved = Progress()
-  for index, raw_line in text.lines() {
+  for index, raw_line in deck.lines(text) {
     line = deck.cleaned(raw_line)
     if line.is_empty() { continue }
     (phrase, level) = parse_line(line) catch fault { fail BadLine { number: index + 1, fault } }
