@@ -1405,3 +1405,34 @@ test "a progress file with other line endings is read, and is saved with LF" wit
     expect read_file("me.txt") == "5 | One | Uno\n4 | Two | Dos\n"
   })
 }
+
+const one_character = "Behind you | ¡Atr\u{e1}s!\n"
+const combining = "Behind you | ¡Atra\u{301}s!\n"
+
+test "a phrase keeps its level however its accent is encoded" with scenarios {
+  (listed, saved) = each((combining, one_character), (one_character, combining))
+  with_progress(0, "5 | {saved}", () => {
+    write_file("numbers.txt", listed)
+    ride_one_prompt("1 carried, 0 new")
+    expect read_file("me.txt") == "6 | {one_character}"
+  })
+}
+
+test "a capital, a missing accent or a full-width letter makes a new phrase" with scenarios {
+  with_progress(0, "5 | {one_character}", () => {
+    write_file("numbers.txt", "Behind you | {each("¡Atras!", "¡atrás!", "¡Ａtrás!")}")
+    expect screen(launch(carry_on)).contains("0 carried, 1 new")
+  })
+}
+
+test "a file with both forms of an accent lists that phrase twice" with scenarios {
+  with_progress(0, none, () => {
+    write_file("numbers.txt", one_character + combining)
+    expect refusal_of(carry_on).ends_with("\"numbers.txt\": line 2: this phrase is listed twice\n")
+    expect screen(launch("numbers.txt")).contains("0 of 2 phrases")
+
+    write_file("numbers.txt", one_character)
+    write_file("me.txt", "5 | {one_character}2 | {combining}")
+    expect refusal_of(carry_on) == "{unusable}\"me.txt\": line 2: this phrase is listed twice\n"
+  })
+}
