@@ -101,3 +101,55 @@ test "only phrases that were asked get a level, and they go last in order of the
   expect write(merge(saved, levels))
     == "5 | z | Z\n2 | y | Y\n1 | x | X\n1 | c | C\n5 | a | A\n2 | b | B\n"
 }
+
+// Two spellings are one phrase, wherever phrases are compared, just if `is_same`.
+fn expect_same_phrase(one: Str, other: Str, is_same: Bool) {
+  for (first, second) in [("s{one} | c", "s{other} | c"), ("s | c{one}", "s | c{other}")] {
+    (saved, phrases) = (parse("5 | {first}"), deck.parse(second))
+    expect carried(saved, phrases).size == if is_same { 1 } else { 0 }
+    expect merge(saved, earned([turn(0, :repeat(:first))], phrases)).size
+      == if is_same { 1 } else { 2 }
+    if is_same {
+      expect parse("5 | {first}\n2 | {second}") fails BadLine { number: 2, fault: :listed_twice }
+      expect deck.parse("{first}\n{second}", allows_duplicates: false) fails :listed_twice(2)
+    }
+  }
+}
+
+test "every character is the same as its canonical decomposition, and unlike its other forms" {
+  for code in 0..0x110000 {
+    char = Char.of(u32(code)) else continue
+    if char.is_space() { continue }  // Every kind of space is cleaned to the same one.
+    (text, decomposed) = ("{char}", unicode.nfd("{char}"))
+    if decomposed != text { expect_same_phrase(text, decomposed, true) }
+    for form in [unicode.nfkd(text), unicode.lower(decomposed)] {
+      if form != decomposed and not form.has('|') and not unicode.is_default_ignorable(char) {
+        expect_same_phrase(text, form, false)
+      }
+    }
+  }
+}
+
+// The marks above and below a letter can come in either order. The last is dropped as it's read.
+table Piece | text: Str {
+  a         | "a"
+  a_acute   | "\u{e1}"
+  a_dotted  | "\u{1ea1}"
+  acute     | "\u{301}"
+  dot_below | "\u{323}"
+  direction | "\u{200e}"
+}
+
+type Spelling = List<Piece> where it.size <= 4
+
+test "two spellings are one phrase just if they're canonically equivalent" (
+  one: Spelling,
+  other: Spelling,
+) {
+  spelled = [one, one.reversed(), other].map(pieces => pieces.map(piece => piece.text).join(""))
+  seen = spelled.map(text => unicode.nfd(text.replace(Piece.direction.text, "")))
+  expect_same_phrase(spelled[0], seen[0], true)
+  for at in 1..3 {
+    expect_same_phrase(spelled[0], spelled[at], seen[0] == seen[at])
+  }
+}
