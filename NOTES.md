@@ -19,6 +19,7 @@
 12. The length that I see, and that my tutor reads, is the one that I started with, changed by exactly the presses that were carried out.
 13. If I never press `+`, `=` or `-`, my ride is as it would be without those keys.
 14. Short of a power cut or an outright kill, my report and levels are saved however the ride ends.
+15. The kind of line ending, and the way that an accent is encoded, never change which phrases I get or their levels.
 
 ## Other rules
 - A phrase's first repeats are two, and they outrank a late miss. So a phrase that's missed in about the last minute may not come back, and the report then lists it as still being missed.
@@ -37,6 +38,7 @@
 - A report file that may be written but not read is refused too, and so is a named pipe, since a report can't be added to either. A stream such as /dev/stderr will do. Free space isn't checked.
 - If the report file doesn't exist yet, the check makes a hidden file beside it for a moment. An outright kill just then can leave that behind.
 - A bad line stops the program before the session starts, and is named by its number. A phrase can't contain `|`. Runs of spaces become one, and invisible control characters are dropped, as is anything invisible at the start of a line. Only then is a line judged to be a comment. Any other invisible character, such as a zero-width space, is kept, so one between a `#` and its digit makes a comment.
+- Phrases are shown, reported and saved in Unicode's composed form, NFC, whichever form their file has.
 - The longest session is a day, since the whole of it is planned again at each miss and each change of length.
 - The exit code is 0 after a session, 1 if the terminal, the report or saving the progress failed, 2 for a bad option or file, and 130 after Ctrl-C. After a signal, the program exits by that signal even if a save failed. After Ctrl-C, a failed save exits with 1.
 
@@ -50,6 +52,7 @@ With `+`, `=` and `-`:
 
 With `--progress`:
 - The progress file has no comments, so a line that begins with `#` is a bad line. A save writes every line in its cleaned form, and drops the blank ones.
+- A progress file that has one phrase in two equivalent forms is refused until one of those lines is removed, even if an earlier version wrote it.
 - Time between sessions isn't measured. A carried phrase's first prompt can come at once, and counts as having waited no time.
 - Repeats of one level that are due at the same moment go in the order of the file of phrases.
 - The status line and the plan count carried phrases as they do introduced ones, and the timeline shows their prompts as repeats.

@@ -45,7 +45,7 @@ With `--progress`, that file remembers each phrase's level. It's UTF-8 text that
 
     3 | Man on | ¡Cuidado!
 
-The number, 1 to 6, is the level of the phrase's next repeat. A phrase is *carried* if a line has its situation and call, and any other is new. The first screen says how many there are of each.
+The number, 1 to 6, is the level of the phrase's next repeat. A phrase is *carried* if a line has its situation and call, and any other is new. Text that Unicode calls canonically equivalent is the same text, so it doesn't matter how an accent is encoded. Capitals, a missing accent and full-width letters make a different phrase. The first screen says how many there are of each.
 
 After a ride, the phrases that were asked get their new levels and move to the end, in order of their last repeats. Every other line stays, even if its phrase isn't in today's file. A phrase that was only introduced is new next time.
 

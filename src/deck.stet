@@ -58,7 +58,9 @@ pub fn parse_phrase(line: Str) -> Phrase {
   Phrase { situation: situation.trim(), call: call.trim() }
 }
 
-pub fn cleaned(line: Str) -> Text { printable(from_first_visible(line)) }
+// Lines that are canonically equivalent come out the same. That step is last, since a character
+// that's dropped may have come between a letter and its accent.
+pub fn cleaned(line: Str) -> Text { unicode.nfc(printable(from_first_visible(line))) }
 
 // Leaves one space between words, and drops the invisible characters that would control a terminal.
 // They come with pasted text, and a tutor who was asked to remove one couldn't find it.
