@@ -1436,3 +1436,30 @@ test "a file with both forms of an accent lists that phrase twice" with scenario
     expect refusal_of(carry_on) == "{unusable}\"me.txt\": line 2: this phrase is listed twice\n"
   })
 }
+
+const spanish: [u8] = embed "../phrases/spanish.txt"
+
+test "in a narrow window, the prompt stays whole after q or p" with scenarios {
+  with_files(() => {
+    write_file("spanish.txt", spanish)
+    program = launch("spanish.txt")
+    (columns, rows) = each((36, 6), (37, 6), (19, 8))
+    program.resize(columns, rows)
+    program.type_text(" ")
+    _ = tasks.sleep(2s)
+    key = each("q", "p")
+    program.type_text(key)
+
+    situation = "An opponent is closing in behind your teammate"
+    for _ in 0..if key == "q" { 9 } else { 20 } {
+      _ = tasks.sleep(500ms)
+      expect screen(program).words().list().join(" ").contains("{situation} ¡Cuidado, atrás!")
+    }
+
+    if key == "p" { return }
+    expect program.wait_for_exit(2s) == 0
+    text = report_in("drill-reports.txt")
+    expect text.starts_with("Time:     0:08 of 20:00\n")
+    expect text.contains("Introduced, but not asked\n  ¡Cuidado, atrás!  ({situation})\n")
+  })
+}
