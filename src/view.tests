@@ -347,3 +347,38 @@ test "the help for the length is shown whole, but never in a row that the prompt
     }
   }
 }
+
+// The times are of an introduction, a countdown and a call. The tightest window is the lowest that
+// shows the prompt whole, and any key has to fit its changes into that.
+test "unless it stops the ride, no key hides a prompt that the window was showing whole" {
+  (time, words) = each((1s, "Opponentbehind¡Atrás!"), (25s, "Opponentbehind5"), (31s, "¡Atrás!"))
+  for columns in 3..=64 {
+    var bike = Bike.new()
+    _ = bike.ride("--- ")
+    wait(edit bike.app.session, time)
+    for rows in 0..64 {
+      bike.screen.resize((columns, rows))
+      if without_spaces(bike.look()).contains(words) { break }
+    }
+
+    // These reach every status, both with a miss and without, and a refusal.
+    for key in [
+      "", "p", "-", "p", "q", "p", "+", "p", " ", "p", "-", "-", "p", "=", "x", "q", " ",
+    ] {
+      expect without_spaces(bike.ride(key)).contains(words)
+    }
+
+    _ = bike.ride("", 10s)
+    expect bike.screen.has_quit()
+  }
+}
+
+test "a prompt can have every row but those of the status line and the key help" {
+  for columns in 3..=64 {
+    for rows in 2..=16 {
+      var bike = Bike.new((columns, rows))
+      is_whole = without_spaces(bike.ride(" ")).contains("Opponentbehind¡Atrás!")
+      expect is_whole == poster.of(bike.app.session, bike.phrases).fits(columns - 2, rows - 2)
+    }
+  }
+}
