@@ -20,6 +20,7 @@
 13. If I never press `+`, `=` or `-`, my ride is as it would be without those keys.
 14. Short of a power cut or an outright kill, my report and levels are saved however the ride ends.
 15. The kind of line ending, and the way that an accent is encoded, never change which phrases I get or their levels.
+16. Unless it stops the ride, no key hides a prompt that my window was showing whole.
 
 ## Other rules
 - A phrase's first repeats are two, and they outrank a late miss. So a phrase that's missed in about the last minute may not come back, and the report then lists it as still being missed.
@@ -30,6 +31,7 @@
 - Space marks no miss until the session's clock has reached one second, so a double press at the start is harmless. Nor does it during an introduction or a rest, or for a repeat that hasn't been on the screen yet. A miss can't be taken back, and doesn't shorten its prompt. It can be marked during a pause.
 - The clock stands still during a pause, while the program is suspended, while the terminal takes no output, and while the window is too small for the whole prompt. That time doesn't count toward the session's minutes.
 - The clock moves in beats of a tenth of a second, and a prompt's time starts at the beat that first draws it. So a session can take a tenth of a second longer for each prompt and rest. The beat in which the clock starts or goes on again, or in which a `+` starts a prompt, counts in full. After a suspension or a long wait for the plan, that's a quarter of a second.
+- The key help has one row, and is cut short in a window that's too narrow for it.
 - During a rest or a pause, q ends the session at once. Pausing cancels an earlier q.
 - Only the player's second q, a q during a pause, Ctrl-C, a signal or a closed terminal can cut a prompt short. That prompt is left out of the report, unless it was marked as missed.
 - Keys that are typed while the terminal takes no output act once it does again, and so does Ctrl-Z. A signal doesn't wait for that. A freeze isn't noticed unless it holds up a change of the screen for more than a quarter of a second. A connection that buffers the output, as ssh does, hides a freeze until its buffer is full.

@@ -97,7 +97,8 @@ pub fn show(edit app: App, phrases: Deck, is_frozen: Bool, frames_sent: Int) {
       show_poster(edit app, phrases, columns, rows, is_frozen)
     })
 
-    ui.row(gap: 2, () => {
+    // The help changes with the status. If it could wrap, a key could take a row from the prompt.
+    ui.row(height: :fixed(1), gap: 2, () => {
       ui.key_help()
       if is_wide { length_help(app.session) }
     })
@@ -204,7 +205,7 @@ fn pressed_change() -> Change? {
   if ui.is_pressed(:char('-')) { :shorten } else { none }
 }
 
-// These keys aren't left to `ui.key_help`, which would wrap them onto rows that a prompt may need.
+// These keys aren't left to `ui.key_help`, so that in a narrow window they can have a spare row.
 fn length_help(session: Session) {
   if not session.is_adjustable() { return }
   muted = ui.theme().muted
