@@ -2,6 +2,7 @@
 import file_details
 import system { FakeDisk }
 import tasks
+import time
 import unix
 import extra/tui
 import server/scenarios {
@@ -1461,5 +1462,26 @@ test "in a narrow window, the prompt stays whole after q or p" with scenarios {
     text = report_in("drill-reports.txt")
     expect text.starts_with("Time:     0:08 of 20:00\n")
     expect text.contains("Introduced, but not asked\n  ¡Cuidado, atrás!  ({situation})\n")
+  })
+}
+
+fn set_clock(utc: Str) {
+  wanted = time.parse(utc) else panic("it's a date and a time")
+  scenarios.move_clock(wanted - Clock.now())
+}
+
+test "the report is dated when the ride started, and not at launch" with scenarios {
+  with_progress(1, one_at_five, () => {
+    set_clock("2027-01-07T23:58:00Z")
+    program = launch(carry_on)
+    _ = tasks.sleep(5m + 50s)
+    program.type_text(" ")
+    _ = tasks.sleep(2s)
+    program.type_text("p")
+    _ = tasks.sleep(6m + 8s)
+    program.type_text("pq")
+    expect program.wait_for_exit(10s) == 0
+    expect read_file("drill-reports.txt") is some(saved)
+      and saved.starts_with("Phrase drill, 2027-01-08 00:03 UTC\n")
   })
 }
