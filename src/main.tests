@@ -1485,3 +1485,43 @@ test "the report is dated when the ride started, and not at launch" with scenari
       and saved.starts_with("Phrase drill, 2027-01-08 00:03 UTC\n")
   })
 }
+
+type MinutesPassed = Int where 0 <= it <= 3 * 24 * 60
+type Presses = List<(MinutesPassed, HarmlessKey)> where it.size <= 3
+
+// Space is harmless only once the ride has started.
+table HarmlessKey | text: Str {
+  space           | " "
+  pause           | "p"
+  lengthen        | "+"
+  suspend         | "\x1a"
+}
+
+fn press_over_time(program: HostProcess, presses: [(MinutesPassed, HarmlessKey)]) {
+  for (minutes, key) in presses {
+    scenarios.move_clock(1m * minutes)
+    program.type_text(key.text)
+    _ = tasks.sleep(1500ms)  // A simulated suspension lasts a second, and takes no keys.
+  }
+}
+
+test "the report has the date of the Space that started the ride, whatever came before or after" (
+  before: Presses,
+  wait: MinutesPassed,
+  after: Presses,
+  way: WayOut,
+) with scenarios {
+  with_progress(1, one_at_five, () => {
+    program = launch(carry_on)
+    press_over_time(program, before.filter(((_, key)) => key is not :space))
+    scenarios.move_clock(1m * wait)
+    started = time.format(Clock.now())
+    program.type_text(" ")
+    _ = tasks.sleep(9s)
+    press_over_time(program, after)
+    leave_by(way, program)
+    expect program.wait_for_exit(1s) == exit_code(way)
+    expect read_file("drill-reports.txt") is some(saved)
+      and saved.starts_with("Phrase drill, {started[..16].replace("T", " ")} UTC\n")
+  })
+}
