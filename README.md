@@ -30,7 +30,7 @@ A `#` that's followed directly by a digit is a shirt number, and its line is rea
 
 A line can end with LF, CR LF, a lone CR, a vertical tab, a form feed, U+0085, U+2028 or U+2029, and line numbers in messages count them all. The same goes for the progress file, which is saved with LF.
 
-The report is printed at the end, and added to drill-reports.txt in the current folder, or to the file that `--report` names. It gives each phrase's answers in order, starting with those that are still being missed.
+The report is printed at the end, and added to drill-reports.txt in the current folder, or to the file that `--report` names. It's headed by the local date and time of the Space that started the ride. It gives each phrase's answers in order, starting with those that are still being missed.
 
     Missed, then said
       ¡Solo!  (Your teammate has the ball and nobody is near)

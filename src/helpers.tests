@@ -5,7 +5,7 @@ import ./session { Session }
 // first repeat runs from 23s to 35s.
 pub fn started(phrase_count: Size = 1, carried: Carried = Map()) -> Session {
   var fresh = Session.new(Bounds { length: 5m, phrase_count, carried })
-  fresh.start()
+  fresh.start(Moment.epoch())
   fresh
 }
 

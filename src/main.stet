@@ -9,7 +9,7 @@ import screen_io { ScreenIo }
 import system { Stdout }
 import tasks
 import terminal
-import zone
+import zone { Zone }
 import extra/term_ui as ui
 import ./deck { Deck }
 import ./display { Display, InterruptibleOutput, Output, WatchedScreen }
@@ -77,10 +77,9 @@ fn run_on_screen(edit app: App, phrases: Deck, before_closing: fn(edit Session))
   }
 }
 
-// The local date and time. It names its zone, so UTC will do if the machine's is unknown.
-fn date_now() -> Text {
-  local = zone.local(system.time_zone()) catch zone.UnknownZone(_) { zone.Zone.new_utc() }
-  local.format("%Y-%m-%d %H:%M %Z", Clock.now())
+// The report's date names its zone, so UTC will do if the machine's is unknown.
+fn local_zone() -> Zone {
+  zone.local(system.time_zone()) catch zone.UnknownZone(_) { Zone.new_utc() }
 }
 
 // Gives up a save that was begun only to see whether it's possible.
@@ -163,12 +162,13 @@ fn load_progress(path: Path, phrases_path: Path, report_path: Path) -> Progress 
 data Report { text: Text, is_saved: Bool }
 
 // Saves the session's report, if anything was recorded.
-fn save_report(session: Session, phrases: Deck, date: Str, path: Path) -> Report? {
+fn save_report(session: Session, phrases: Deck, local: Zone, path: Path) -> Report? {
   proved require session.status is :over
 
   if session.drill.turns.is_empty() { return none }
 
-  text = report.write(session, phrases, date)
+  started_at = session.started_at else panic("a session that has turns was started")
+  text = report.write(session, phrases, local.format("%Y-%m-%d %H:%M %Z", started_at))
   io.append_lines(path, "{text}\n", wait: time_for_lock) catch e {
     Log.line("drill: can't save the report, so copy it from here: {e}")
     return Report { text, is_saved: false }
@@ -202,14 +202,14 @@ fn save_progress(session: Session, phrases: Deck, path: Path) -> Bool {
 fn save_both(
   session: Session,
   phrases: Deck,
-  date: Str,
+  local: Zone,
   report_path: Path,
   progress_path: Path?,
 ) -> (Report?, Bool) {
   proved require session.status is :over
 
   tasks.all(
-    () => save_report(session, phrases, date, report_path),
+    () => save_report(session, phrases, local, report_path),
     () => {
       path = progress_path else return true
       as_cleanup(() => save_progress(session, phrases, path))
@@ -255,13 +255,13 @@ fn main() -> u8 {
     carried = progress.carried(saved, phrases)
   }
 
-  date = date_now()
+  local = local_zone()
   bounds = Bounds { length: 1m * options.minutes, phrase_count: phrases.size, carried }
   var app = App { session: Session.new(bounds), keeps_progress: progress_path is not none }
   var written: Report? = none, is_progress_saved = true
   code = run_on_screen(edit app, phrases, (edit session) => {
     session.stop()
-    (written, is_progress_saved) = save_both(session, phrases, date, report_path, progress_path)
+    (written, is_progress_saved) = save_both(session, phrases, local, report_path, progress_path)
   })
 
   // It's printed even if it couldn't be saved.

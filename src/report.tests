@@ -65,7 +65,7 @@ test "a long session's report has every answer of every phrase" (pattern: List<B
   phrase_count = each(2, 40)
   var session = Session.new(Bounds { length: 1h, phrase_count })
   var marks = List.filled(phrase_count, Text()), asked = 0
-  session.start()
+  session.start(Moment.epoch())
   while session.drill.current is some(prompt) {
     while session.showing() is none { session.tick(250ms) }
     if prompt.kind is :repeat(_) {

@@ -31,6 +31,8 @@ const earliest_miss = 1s
 pub type Session {
   pub readonly drill: Drill,
   pub readonly status: Status = :ready,
+  // The date and time at which the player started it.
+  pub readonly started_at: Moment? = none,
   // The time that the session has run for, without its pauses.
   pub readonly clock: Duration = 0s,
   // The answer to the current prompt, which counts as said unless the player marks it.
@@ -44,6 +46,10 @@ pub type Session {
   claim if @status is not :over and @drill.current is some(prompt) { @clock < prompt.end() }
   claim if @status is not :over { @drill.chosen_at <= @clock }
   claim if @status is :ready { @clock == 0s }
+
+  // **The date.** Nothing is recorded before the start, and only `start` says when that was.
+  claim if @started_at is none { @status is :ready | :over and @drill.turns.is_empty() }
+  claim every method except [start] { @started_at == old @started_at }
 
   // **All of its time.** Only passing time moves the clock, and a prompt appears with none used up.
   claim every method except [tick] { @clock == old @clock }
@@ -110,8 +116,10 @@ pub fn Session.is_asking(self) -> Bool {
   @showing()?.kind is some(:repeat(_))
 }
 
-pub fn Session.start(edit self) {
-  if @status is :ready { @status = going_on(@drill) }
+pub fn Session.start(edit self, now: Moment) {
+  claim @started_at == if (old @status) is :ready { some(now) } else { old @started_at }
+
+  if @status is :ready { (@status, @started_at) = (going_on(@drill), now) }
 }
 
 fn going_on(drill: Drill) -> Status {

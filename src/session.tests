@@ -8,7 +8,7 @@ fn answers(session: Session) -> List<Answer> {
 test "the clock stands still before the start and during a pause" {
   var session = Session.new(Bounds { length: 5m, phrase_count: 1 })
   wait(edit session, 1m)
-  session.start()
+  session.start(Moment.epoch())
   wait(edit session, 3s)
   session.toggle_pause()
   wait(edit session, 1m)

@@ -176,7 +176,7 @@ fn handle_keys(edit session: Session, is_prompt_seen: Bool) {
   }
 
   if session.status is :ready {
-    if ui.is_pressed(:char(' '), help: "start") { session.start() }
+    if ui.is_pressed(:char(' '), help: "start") { session.start(Clock.now()) }
     if is_letter_pressed('q', "quit") { session.stop() }
     return
   }
