@@ -1,8 +1,7 @@
 # Notes
 
 ## Open questions
-- Should `-` be allowed to cost a phrase its first repeats? For now rules 2 and 3 outrank it, so it says "Can't shorten" if the prompt on the screen or an owed repeat might no longer fit. A player who has to leave can still press q.
-- Should a `-` in a paused rest end the session at once, if nothing more fits? The keys don't end a pause, so for now the screen says "NOTHING MORE FITS", a `+` can still take it back, and the session ends when the player resumes.
+None.
 
 ## Rules that must always hold
 1. I'm never shown two prompts at once.
@@ -36,6 +35,7 @@
 - Only the player's second q, a q during a pause, Ctrl-C, a signal or a closed terminal can cut a prompt short. That prompt is left out of the report, unless it was marked as missed.
 - Keys that are typed while the terminal takes no output act once it does again, and so does Ctrl-Z. A signal doesn't wait for that. A freeze isn't noticed unless it holds up a change of the screen for more than a quarter of a second. A connection that buffers the output, as ssh does, hides a freeze until its buffer is full.
 - A session that's stopped before anything is recorded leaves no report. No draft is saved along the way, so a power cut or an outright kill may lose the report.
+- A second SIGINT, or a signal that isn't caught, counts as an outright kill. SIGTERM, SIGHUP, SIGINT and SIGQUIT are caught.
 - A report is never added to the file of phrases. One that can't be saved at the end, or whose file is then kept locked for 2s, is still printed.
 - A report file that may be written but not read is refused too, and so is a named pipe, since a report can't be added to either. A stream such as /dev/stderr will do. Free space isn't checked.
 - If the report file doesn't exist yet, the check makes a hidden file beside it for a moment. An outright kill just then can leave that behind.
@@ -45,8 +45,10 @@
 - The exit code is 0 after a session, 1 if the terminal, the report or saving the progress failed, 2 for a bad option or file, and 130 after Ctrl-C. After a signal, the program exits by that signal even if a save failed. After Ctrl-C, a failed save exits with 1.
 
 With `+`, `=` and `-`:
+- A prompt's full time and a phrase's first repeats outrank `-`. A player who has to leave presses q.
 - A `-` is also refused if it would put the end before the time that has already been ridden.
 - During a prompt, a `-` is carried out just if that prompt could have started under the new length. That's judged as if it will be said, even once it's marked as missed. In a rest, it's carried out if a prompt still fits or no repeat is owed.
+- A paused rest in which nothing more fits goes on until the player resumes. The screen says "NOTHING MORE FITS", and a `+` can still take the `-` back.
 - A prompt that a `+` starts in a paused rest is shown at once, and its time starts when the player resumes. It then holds the length as any other prompt does.
 - A refusal takes the place of the count of phrases, beside any "PAUSED". Its two seconds are real ones, so they pass in a pause too. A press that's carried out clears it.
 - While the status line says "LAST ONE", the keys show no refusal, and the key help leaves them out.
@@ -56,9 +58,11 @@ With `--progress`:
 - The progress file has no comments, so a line that begins with `#` is a bad line. A save writes every line in its cleaned form, and drops the blank ones.
 - A progress file that has one phrase in two equivalent forms is refused until one of those lines is removed, even if an earlier version wrote it.
 - Time between sessions isn't measured. A carried phrase's first prompt can come at once, and counts as having waited no time.
+- With short rides and many misses, a known phrase can go many rides unasked.
 - Repeats of one level that are due at the same moment go in the order of the file of phrases.
 - The status line and the plan count carried phrases as they do introduced ones, and the timeline shows their prompts as repeats.
 - Progress is saved whenever a report would be, unless no repeat was recorded. So a power cut or an outright kill loses that ride's progress, but not what was saved before.
+- A save doesn't update other hard links to the progress file.
 - The file is read again as it's saved. So the tutor's edits during a ride are kept, except for the phrases that were asked, and a file that was removed is begun afresh.
 - If sessions overlap, neither undoes the other's work, and the later to end wins for a phrase that both asked. Sessions that end while a third is saving take their turns in any order.
 - If either the progress or the report can't be saved, the other still is, and the report is printed. A progress file that has gone bad during the ride is left alone, as such a failure, and so is one that another session keeps busy for 2s.
