@@ -88,6 +88,10 @@ The numbers are those of the rules in NOTES.md. The proofs hold for any number o
 | 10 | A carried phrase is first asked at its saved level. Each phrase that was asked gets the level that its last answer leads to, and merging those levels into the saved ones loses, adds or changes no other. The check of the progress file finishes no save. | Finding which phrases are carried, the order of the lines, and sessions that overlap. |
 | 12 | Only +, = and - change the length. A change is exactly a minute, and one that's refused changes nothing. A change doesn't end a pause. Unless the status line says "LAST ONE", a minute can always be added up to 1440, or taken off down to 2 if the schedule finds room. | That room is judged as "The schedule" says, that the plan follows the new length, and that a refusal is shown. |
 | 13 | Without those keys, a session keeps its length, and never reconsiders its next prompt. | That the ride and its screens are otherwise the same. |
+| 14 | The compiler checks that, while the view runs, nothing is sent to standard output by a write that blocks the whole program. | That a signal then ends the view in time, and that the report and the levels are saved. |
+| 15 | | All of it. |
+| 16 | | All of it. |
+| The date | A session keeps the moment that it was given at its start, and records no answer before that. | That this is the moment of the Space, and that the report's heading gives it. |
 
 Three gaps are shared by all of the rules, and are only tested:
 - **The keys.** The proofs say what a miss, a pause, a q or a change of length does to the session. They don't say that each key is read whenever it should be, or that the code for the keys and the screen does nothing besides, such as ending a prompt or a pause, or moving the clock. Ctrl-C and signals end the session from outside.
@@ -97,10 +101,12 @@ Three gaps are shared by all of the rules, and are only tested:
 The tests cover where those proofs stop:
 - The schedule is compared with a plain model, which checks which of the prompts that fit goes next, and which changes of length are refused.
 - A player who sees only the terminal rides the whole program in simulation, with generated misses, pauses, changes of length, small windows, freezes and ways of ending. The saved report and levels have to match their own notes.
-- The screen is read back at many sizes, and each large digit is compared with a picture.
+- A ride is shut down after generated keys, signals and thaws on a terminal that has frozen, even partway through a write.
+- The screen is read back at many sizes, and after each key in the tightest window of each width. Each large digit is compared with a picture.
 - Each kind of report file is tried in folders with and without permission, and while another session saves.
 - Progress is saved while other sessions end and start, and with files that go bad, locks, signals, and disks that are full or have hung. A script ends two sessions on a file of 100,000 lines.
-- The file of phrases, the options and the timeline have tests of their own, and scripts ride, freeze and suspend the built program in real time.
+- Both files are read with generated line endings, and each character is compared with its other Unicode forms.
+- The file of phrases, the options and the timeline have tests of their own, and scripts ride, freeze, suspend and shut down the built program in real time.
 
 Nothing is proved about panics. Indexes and arithmetic that aren't proved safe are checked at run time.
 

@@ -11,6 +11,7 @@ const slowest_frame = 250ms
 // longer. They were meant for the old screen.
 const thaw_time = 100ms
 
+// `leave_screen` also puts back the colors, wrapping and cursor that a shell expects.
 const leave_screen = "\x1b[0m\x1b[?7h\x1b[?25h\x1b[?1049l"
 const enter_screen = "\x1b[?1049h"
 
