@@ -1,8 +1,13 @@
 # Hands Free Phrase Drill
-A timed prompter for a soccer player who is learning the team's calls on an exercise bike. The screen shows a situation, counts down while the player speaks, and then reveals the call. Phrases come back at growing intervals with less time to answer, and the session ends with a report for the tutor.
+This program is a timed prompter for a soccer player who is learning the team's calls on an exercise bike. The screen shows a situation, counts down while the player speaks, and then reveals the call. Phrases come back at growing intervals with less time to answer, and the session ends with a report for the tutor.
+
+## A first ride
+Run these in a terminal, from this folder. They build the program, and open a ten-minute session with the sample file of Spanish calls.
 
     stet build
     tmp/main phrases/spanish.txt --minutes 10
+
+Press Space to start, and say each call aloud before it appears. If you miss one, press Space again. When the session ends, its report is printed and added to drill-reports.txt.
 
 A session lasts up to 20 minutes, unless `--minutes` gives another number from 2 to 1440, or the player changes it from the saddle. Use a large terminal font, since the layout shrinks to fit.
 
@@ -72,31 +77,65 @@ A new phrase is shown with its call for 7s. A repeat counts down, and then shows
 The timeline at the bottom of the screen shows the whole plan, and is rearranged at each miss and each change of length.
 
 ## What's proved, and what's tested
-The numbers are those of the rules in NOTES.md. The proofs hold for any number of phrases, any length, any carried levels and any misses, and whenever the player pauses, finishes or changes the length.
+Stet's compiler proves the claims that are written in the code, and tests try the rest on examples. These two commands check them all.
 
-| Rule | What's proved | What's only tested |
-|-|-|-|
-| 1 | Prompts never overlap. | |
-| 2 | A prompt ends within the session, and gets all of its time unless the player stops it. Neither a miss, a pause nor a change of length takes it away, and q does so only after another q or in a pause. | |
-| 2 | The clock never runs ahead of real time, as measured in the beats that NOTES.md describes. It stands still in a pause, while the prompt is judged too large for the window, and while the terminal is judged frozen. | That the window's size is judged rightly, and that a freeze is noticed. |
-| 3, 11 | In a session that runs to its end, every phrase that was introduced has been asked at least twice, however many were carried. If its length isn't changed first, a session begins at once, with a carried phrase if there is one. | That the session goes on while more prompts fit, when no first repeat is owed. The turns that carried and new phrases take. |
-| 4 | A missed phrase's next repeat has the longest answering time. It starts 15s after the missed prompt ends, unless other prompts go first or the length changes after that. | How many other prompts go first. A late miss may not come back at all. |
-| 5 | A phrase that was said gets a longer gap and less time, up to the last level, and waits at least as long as it just did. Within a session, no repeat comes early. | |
-| 6 | A repeat has the situation and the countdown for all of the answering time, and the call only for the 4s after that. A rest shows no phrase. | |
-| 7 | Only Space marks a miss, and never in the first second. The miss goes against the phrase that's showing, and can't then be lost from the session's record. The report is made from a count of each phrase's misses that matches that record. | That Space is ignored only when NOTES.md says so. Which repeat it marks during a freeze, in a window that's too small, or straight after a +. |
-| 9 | The check of the report file never asks to add to a file, or to replace, remove, rename or cut one. | That the library then leaves the disk as it was. |
-| 10 | A carried phrase is first asked at its saved level. Each phrase that was asked gets the level that its last answer leads to, and merging those levels into the saved ones loses, adds or changes no other. The check of the progress file finishes no save. | Finding which phrases are carried, the order of the lines, and sessions that overlap. |
-| 12 | Only +, = and - change the length. A change is exactly a minute, and one that's refused changes nothing. A change doesn't end a pause. Unless the status line says "LAST ONE", a minute can always be added up to 1440, or taken off down to 2 if the schedule finds room. | That room is judged as "The schedule" says, that the plan follows the new length, and that a refusal is shown. |
-| 13 | Without those keys, a session keeps its length, and never reconsiders its next prompt. | That the ride and its screens are otherwise the same. |
-| 14 | The compiler checks that, while the view runs, nothing is sent to standard output by a write that blocks the whole program. | That a signal then ends the view in time, and that the report and the levels are saved. |
-| 15 | | All of it. |
-| 16 | | All of it. |
-| The date | A session keeps the moment that it was given at its start, and records no answer before that. | That this is the moment of the Space, and that the report's heading gives it. |
+    stet prove --thorough
+    stet test --thorough --scripts
+
+The proofs hold for any number of phrases, any length, any carried levels and any misses, and whenever the player pauses, finishes or changes the length. Each rule below is followed by how much of it is proved.
+
+**Prompts never overlap.** This is proved.
+
+**A prompt is never cut off.**
+- It's proved that a prompt ends within the session, and gets all of its time unless the player stops it. Neither a miss, a pause nor a change of length takes it away, and q does so only after another q or in a pause.
+- It's proved that the clock never runs ahead of real time, as measured in beats of a tenth of a second. It stands still in a pause, while the prompt is judged too large for the window, and while the terminal is judged frozen.
+- It's only tested that the window's size is judged rightly, that a freeze is noticed, and that no key takes away room that a prompt needs in the window.
+
+**A phrase that's taught gets its first two repeats.**
+- It's proved that in a session that runs to its end, every phrase that was introduced has been asked at least twice, however many were carried. If its length isn't changed first, a session begins at once, with a carried phrase if there is one.
+- It's only tested that the session goes on while more prompts fit, when no first repeat is owed, and that carried and new phrases take their turns.
+
+**A missed phrase goes back to the shortest gap and the longest answering time.**
+- It's proved that its next repeat has the longest answering time. That repeat starts 15s after the missed prompt ends, unless other prompts go first or the length changes after that.
+- How many other prompts go first is only tested. A phrase that's missed late in the session may not come back at all.
+
+**A phrase that's said waits longer, and gets less time.** This is proved, up to the last level. It's also proved that the phrase waits at least as long as it just did, and that within a session no repeat comes early.
+
+**The call is hidden until the time to answer is up.** It's proved that a repeat has the situation and the countdown for all of the answering time, and the call only for the 4s after that. It's also proved that a rest shows no phrase.
+
+**The tutor gets every miss, against the right phrase.**
+- It's proved that only Space marks a miss, and never in the first second. The miss goes against the phrase that's showing, and can't then be lost from the session's record. The report is made from a count of each phrase's misses that matches that record.
+- It's only tested that Space is ignored just in the first second, in an introduction or a rest, and for a repeat that hasn't been on the screen yet. So is which repeat it marks during a freeze, in a window that's too small, or straight after a +.
+
+**Each phrase's saved level is the one that its answers give it.**
+- It's proved that a carried phrase is first asked at its saved level. Each phrase that was asked gets the level that its last answer leads to, and merging those levels into the saved ones loses, adds or changes no other.
+- Finding which phrases are carried is only tested, and so are the order of the lines and sessions that overlap.
+
+**The report and the levels are saved however the ride ends,** short of a power cut or an outright kill.
+- The compiler checks that, while the ride is on the screen, nothing is sent to standard output by a write that blocks the whole program.
+- It's only tested that a signal then ends the ride in time, and that the report and the levels are saved.
+
+**Checking the files before a ride never harms them.**
+- It's proved that the check of the report file never asks to add to a file, or to replace, remove, rename or cut one, and that the check of the progress file finishes no save.
+- It's only tested that Stet's library then leaves the disk as it was.
+
+**The length changes only as the player asks.**
+- It's proved that only +, = and - change the length. Without them a session keeps its length, and never reconsiders its next prompt.
+- It's proved that a change is exactly a minute, that one that's refused changes nothing, and that a change doesn't end a pause. Unless the status line says "LAST ONE", a minute can always be added up to 1440, or taken off down to 2 if the schedule finds room.
+- It's only tested that room is judged as "The schedule" says, that the plan follows the new length, and that a refusal is shown.
+
+**The report is dated by the Space that started the ride.**
+- It's proved that a session keeps the moment that it was given at its start, and records no answer before that.
+- It's only tested that this is the moment of the Space, and that the report's heading gives it.
+
+**Each line of the tutor's file is taken as a phrase, refused by its number, or skipped as blank or as a comment.** This is only tested.
+
+**Neither the kind of line ending nor the encoding of an accent changes a phrase or its level.** This is only tested.
 
 Three gaps are shared by all of the rules, and are only tested:
 - **The keys.** The proofs say what a miss, a pause, a q or a change of length does to the session. They don't say that each key is read whenever it should be, or that the code for the keys and the screen does nothing besides, such as ending a prompt or a pause, or moving the clock. Ctrl-C and signals end the session from outside.
 - **What's shown.** The proofs end at the words and numbers that are handed over. It's proved that a prompt which fits is placed wholly inside its area, but not that all of its text is drawn. Nor is the text of the status line or the report, including the length that they give.
-- **The files.** Nothing is proved about reading the options, the phrases (rule 8) or the progress file, about which files are refused, or that the report and the levels are saved on every way out.
+- **The files.** Nothing is proved about reading the options, the phrases or the progress file, about which files are refused, or that the report and the levels are saved on every way out.
 
 The tests cover where those proofs stop:
 - The schedule is compared with a plain model, which checks which of the prompts that fit goes next, and which changes of length are refused.
