@@ -15,7 +15,8 @@ pub type Status =
 // kept waiting, so the player saw nothing, and counting it would cut a prompt off.
 pub const max_step = 250ms
 
-// How many minutes a session can last. One is too short for a phrase and its first repeats.
+// How many minutes a session can last. One is too short for a phrase and its first repeats. The
+// most is a day, since the whole session is planned again at each miss and each change of length.
 pub type Minutes = Int where min_minutes <= it <= max_minutes
 const min_minutes = 2
 const max_minutes = 24 * 60
