@@ -162,4 +162,5 @@ Nothing is proved about panics. Indexes and arithmetic that aren't proved safe a
 | display.stet | Coping with a terminal that has stopped taking output |
 | report.stet | The report's text |
 | main.stet | The options, the terminal and the files |
-| model.tests, player.tests, scroll_lock.tests | The plain model of the schedule, the player who rides the whole program, and a terminal that can freeze |
+| model.tests | The plain model of the schedule |
+| whole_program/support/ | The player who rides the whole program, and a terminal that can freeze |

@@ -10,17 +10,17 @@ import server/scenarios {
 }
 import ./clock_text
 import ./helpers { LineEnding }
-import ./player { Note, Player }
-import ./scroll_lock { Key, LockableOutput, ScrollLock }
+import ./whole_program/support/player { Note, Player }
+import ./whole_program/support/freezer { FreezableOutput, Freezer, Intake }
 
-with ScrollLock = Key {}
+with Freezer = Intake {}
 
 const calls = "Opponent behind | ¡Atrás!\nNobody near | ¡Solo!\n"
 
 fn with_files(scene: fn()) {
   files: List<(Str, [u8])> = [("calls.txt", calls), ("bad.txt", "a | b\nc\n")]
   scenarios.run(
-    () => with Stdout = LockableOutput {} { main() },
+    () => with Stdout = FreezableOutput {} { main() },
     autostart: false,
     files: files,
     scene,
@@ -184,7 +184,7 @@ test "the report is saved or printed, whatever is stuck as the session ends" wit
     if trouble is :full_disk { scenarios.set_disk_fault(:full) }
     if trouble is :frozen_in_pause { program.type_text("p") }
     _ = tasks.sleep(1s)
-    ScrollLock.set(trouble is :frozen_terminal | :frozen_in_pause)
+    if trouble is :frozen_terminal | :frozen_in_pause { Freezer.freeze() }
     _ = tasks.sleep(2s)
 
     leave_by(each(WayOut.all), program)
@@ -462,7 +462,7 @@ fn act(edit rider: Player, action: Action) {
       rider.resize(player.usual_rows)
     }
     :freeze | :miss_in_freeze => {
-      ScrollLock.set(true)
+      Freezer.freeze()
       rider.watch(13s)
       if action is :miss_in_freeze {
         rider.end_any_blank()  // A blank's one second is long over, whatever the screen says.
@@ -470,7 +470,7 @@ fn act(edit rider: Player, action: Action) {
         _ = tasks.sleep(500ms)
       }
 
-      ScrollLock.set(false)
+      Freezer.thaw()
     }
   }
 
@@ -648,12 +648,12 @@ fn ride_with_space_in_freeze(before_space: Duration, after_space: Duration) -> T
   while screen(program).contains("Uno") { _ = tasks.sleep(10ms) }
   _ = tasks.sleep(400ms)
 
-  ScrollLock.set(true)
+  Freezer.freeze()
   _ = tasks.sleep(before_space)
   program.type_text(" ")
   _ = tasks.sleep(after_space)
   expect not screen(program).contains("Two")
-  ScrollLock.set(false)
+  Freezer.thaw()
 
   _ = tasks.sleep(2s)
   expect screen(program).contains("Two") and not screen(program).contains("Dos")
@@ -1080,7 +1080,7 @@ test "progress is saved whatever else is stuck as the session ends" with scenari
     program = miss_first()
     trouble = each(Trouble.locked_file, Trouble.frozen_terminal)
     _lock = if trouble is :locked_file { some(io.lock("drill-reports.txt")) } else { none }
-    ScrollLock.set(trouble is :frozen_terminal)
+    if trouble is :frozen_terminal { Freezer.freeze() }
     _ = tasks.sleep(2s)
 
     way = each(WayOut.all)
@@ -1308,7 +1308,7 @@ test "Ctrl-Z on a frozen terminal doesn't keep a shutdown from saving the ride" 
   with_progress(1, one_at_five, () => {
     program = miss_first()
     expect screen_after(program, "p").contains("PAUSED")
-    ScrollLock.set(true)
+    Freezer.freeze()
     program.type_text("\x1a")
     _ = tasks.sleep(2s)
     leave_by(each(WayOut.terminated, WayOut.hung_up), program)
@@ -1334,7 +1334,7 @@ fn expect_ride_survives(room: Size, events: [Event], shutdown: Shutdown) {
   with_progress(1, one_at_five, () => {
     program = miss_first()
     expect screen_after(program, "p").contains("PAUSED")
-    ScrollLock.set_after(room)
+    Freezer.freeze_after(room)
     for event in events {
       match event {
         :ctrl_z => program.type_text("\x1a")
@@ -1345,8 +1345,8 @@ fn expect_ride_survives(room: Size, events: [Event], shutdown: Shutdown) {
         :plus => program.type_text("+")
         :resized => program.resize(70, 20)
         :continued => program.signal(:cont)
-        :thawed => ScrollLock.set(false)
-        :frozen(more_room) => ScrollLock.set_after(more_room)
+        :thawed => Freezer.thaw()
+        :frozen(more_room) => Freezer.freeze_after(more_room)
       }
 
       _ = tasks.sleep(600ms)

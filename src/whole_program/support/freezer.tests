@@ -3,29 +3,31 @@
 import system { Stdout }
 import tasks
 
-pub shared port ScrollLock = Key { set, set_after, accept }
+pub shared port Freezer = Intake { freeze, freeze_after, thaw, accept }
 
-pub data Key { is_down: Bool = false, room: Size = 0 }
+// How many more bytes the terminal will take, or none while it takes them all.
+pub data Intake { room: Size? = none }
 
-pub fn Key.set(edit self, is_down: Bool) { (@is_down, @room) = (is_down, 0) }
-pub fn Key.set_after(edit self, room: Size) { (@is_down, @room) = (true, room) }
+pub fn Intake.freeze(edit self) { @room = 0 }
+pub fn Intake.freeze_after(edit self, room: Size) { @room = room }
+pub fn Intake.thaw(edit self) { @room = none }
 
 // Returns how many of these bytes the terminal takes now.
-pub fn Key.accept(edit self, count: Size) -> Size {
-  if not @is_down { return count }
-  accepted = min(count, @room)
-  @room -= accepted
+pub fn Intake.accept(edit self, count: Size) -> Size {
+  room = @room else return count
+  accepted = min(count, room)
+  @room = room - accepted
   accepted
 }
 
-pub data LockableOutput {}
+pub data FreezableOutput {}
 
-pub LockableOutput is Stdout {
+pub FreezableOutput is Stdout {
   forward flush
 
   // This blocks every task, so that nothing more happens before the program is killed.
   fn write(self, data: [u8]) {
-    if ScrollLock.accept(data.size) < data.size { tasks.quit(137) }
+    if Freezer.accept(data.size) < data.size { tasks.quit(137) }
     Stdout.write(data)
   }
 
@@ -43,7 +45,7 @@ pub LockableOutput is Stdout {
 
 // Returns how many of these bytes were taken before any cancel.
 fn wait_for_room(count: Size) -> Size {
-  var sent = ScrollLock.accept(count)
-  while sent < count and tasks.sleep(10ms) is :woke { sent += ScrollLock.accept(count - sent) }
+  var sent = Freezer.accept(count)
+  while sent < count and tasks.sleep(10ms) is :woke { sent += Freezer.accept(count - sent) }
   sent
 }
