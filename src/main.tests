@@ -4,12 +4,12 @@ import system { FakeDisk }
 import tasks
 import time
 import unix
-import extra/tui
 import server/scenarios {
   CommandResult, HostProcess, becomes_true, read_file, run_command, start_command, write_file,
 }
 import ./clock_text
 import ./helpers { LineEnding }
+import ./whole_program/support/monitor { Monitor, screen, screen_after }
 import ./whole_program/support/player { Note, Player }
 import ./whole_program/support/freezer { FreezableOutput, Freezer, Intake }
 
@@ -25,12 +25,6 @@ fn with_files(scene: fn()) {
     files: files,
     scene,
   )
-}
-
-fn screen(program: HostProcess) -> Text {
-  var pane = tui.Pane.new(80, 24, 0)
-  _ = pane.push(program.terminal_output().bytes)
-  pane.frame(0).text()
 }
 
 // Starts the program on a terminal, and waits for its first screen.
@@ -824,13 +818,10 @@ fn time_on(shown: Str, length: Duration) -> Text {
 // Watches until the session ends, or until `last` is shown. Notes each prompt's situation, its
 // start and its time to answer.
 fn prompts_of(program: HostProcess, minutes: Int, last: Str? = none) -> List<Text> {
-  program.resize(80, 8)
-  var seen = List<Text>(), pane = tui.Pane.new(80, 8, 0), bytes_seen = 0, is_blank = true
+  var monitor = Monitor(program), seen = List<Text>(), is_blank = true
+  monitor.resize(80, 8)
   while program.wait_for_exit(100ms) is none {
-    output = program.terminal_output()
-    _ = pane.push(output.bytes[bytes_seen..])
-    bytes_seen = output.size
-    shown = pane.frame(0).text()
+    shown = monitor.look()
     lines = shown.lines().map(line => line.trim())
     situation = lines.first_where(line => numbers.any(phrase => phrase.starts_with("{line} |")))
     if is_blank and situation is some(name) {
@@ -1153,21 +1144,12 @@ test "a second Space at the start is no miss, but one after the first second is"
   })
 }
 
-// Types the keys, and returns the screen once they have acted.
-fn screen_after(program: HostProcess, keys: Str) -> Text {
-  program.type_text(keys)
-  _ = tasks.sleep(10ms)
-  screen(program)
-}
-
 // Waits until the status line first says that this much time is left.
 fn wait_until_left(program: HostProcess, left: Str) {
-  var pane = tui.Pane.new(80, 24, 0), bytes_seen = 0
-  while not pane.frame(0).text().contains(" {left} left") {
+  var monitor = Monitor(program)
+  loop {
     expect program.wait_for_exit(50ms) is none
-    output = program.terminal_output()
-    _ = pane.push(output.bytes[bytes_seen..])
-    bytes_seen = output.size
+    if monitor.look().contains(" {left} left") { return }
   }
 }
 

@@ -3,6 +3,7 @@
 import tasks
 import extra/tui
 import server/scenarios { HostProcess }
+import ./monitor { Monitor }
 
 pub const phrase_count = 5
 pub const first_minutes = 3
@@ -31,8 +32,7 @@ pub type Player {
   known: List<Int>,
   showing: Note? = none,
   is_first_second: Bool = true,
-  pane: tui.Pane,
-  bytes_seen: Size = 0,
+  monitor: Monitor,
 }
 
 // The window is too low for large digits, so the countdown can be read as text.
@@ -42,7 +42,7 @@ pub const usual_rows = 8
 // Starts the session of a program that has just been launched. From then on the player looks and
 // types halfway between two of its beats, so that no key is in a race with the clock.
 pub fn Player.new(program: HostProcess, known: List<Int>) -> Player {
-  var player = Player { program, known, pane: tui.Pane.new(80, 24, 0) }
+  var player = Player { program, known, monitor: Monitor(program) }
   _ = tasks.sleep(50ms)
   player.resize(usual_rows)
   program.type_text(" ")
@@ -52,10 +52,7 @@ pub fn Player.new(program: HostProcess, known: List<Int>) -> Player {
 
 pub fn Player.is_riding(self) -> Bool { @program.exit_code() is none }
 
-pub fn Player.resize(edit self, rows: tui.Dimension) {
-  @program.resize(columns, rows)
-  @pane.resize(columns, rows)
-}
+pub fn Player.resize(edit self, rows: tui.Dimension) { @monitor.resize(columns, rows) }
 
 // Types the keys together. A Space is meant for the phrase that the player last saw.
 pub fn Player.press(edit self, keys: Str) {
@@ -64,7 +61,7 @@ pub fn Player.press(edit self, keys: Str) {
     note.is_missed = note.is_repeat
   }
 
-  if keys.contains("q") and @look().contains("KEEP PEDALING") { @has_quit_in_rest = true }
+  if keys.contains("q") and @monitor.look().contains("KEEP PEDALING") { @has_quit_in_rest = true }
   @program.type_text(keys)
 }
 
@@ -73,30 +70,23 @@ pub fn Player.watch(edit self, time: Duration) {
   for _ in 0..time / 500ms {
     _ = tasks.sleep(500ms)
     if not @is_riding() { return @note_end() }
-    @read(@look())
+    @read(@monitor.look())
   }
-}
-
-fn Player.look(edit self) -> Text {
-  output = @program.terminal_output()
-  _ = @pane.push(output.bytes[@bytes_seen..])
-  @bytes_seen = output.size
-  @pane.frame(0).text()
 }
 
 // Presses a key that changes the length, and checks the time left before the next beat.
 pub fn Player.change_length(edit self, key: Str) {
   if not @is_riding() { return }
-  before = seconds_left(@look())
+  before = seconds_left(@monitor.look())
   @program.type_text(key)
   _ = tasks.sleep(25ms)
 
   (minutes, refusal) = if key == "-" { (-1, "Can't shorten") } else { (1, "Can't lengthen") }
-  is_refused = @is_riding() and @look().contains(refusal)
+  is_refused = @is_riding() and @monitor.look().contains(refusal)
   if not is_refused { @minutes += minutes }
   expect key == "-" or (@is_riding() and not is_refused)
   if @is_riding() {
-    expect seconds_left(@look()) == before + if is_refused { 0 } else { 60 * minutes }
+    expect seconds_left(@monitor.look()) == before + if is_refused { 0 } else { 60 * minutes }
   }
 
   _ = tasks.sleep(75ms)
