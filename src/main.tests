@@ -11,6 +11,9 @@ import ./clock_text
 import ./helpers { LineEnding }
 import ./whole_program/support/monitor { Monitor, screen, screen_after }
 import ./whole_program/support/player { Note, Player }
+import ./whole_program/support/way_out {
+  EarlyWayOut, WayOut, act_from_outside, early_ways_out, leave_by,
+}
 import ./whole_program/support/freezer { FreezableOutput, Freezer, Intake }
 
 with Freezer = Intake {}
@@ -138,33 +141,14 @@ fn launch_and_miss(arguments: Str) -> HostProcess {
 
 const first_miss = "Still being missed\n  ¡Atrás!  (Opponent behind)\n"
 
-type WayOut = q | q_twice | ctrl_c | terminated | hung_up
-
-fn leave_by(way: WayOut, program: HostProcess) {
-  match way {
-    :q => program.type_text("q")
-    :q_twice => program.type_text("qq")
-    :ctrl_c => program.type_text("\x03")
-    :terminated => program.signal(:term)
-    :hung_up => program.signal(:hup)
-  }
-}
-
 test "a miss reaches the report however the session ends" with scenarios {
   with_files(() => {
     program = launch_and_miss("calls.txt --report out.txt")
-    way = each(WayOut.all)
+    way = each(early_ways_out)
     leave_by(way, program)
-    expect program.wait_for_exit(12s) == exit_code(way)
+    expect program.wait_for_exit(12s) == way.exit_code
     expect read_file("out.txt") is some(saved) and saved.contains(first_miss)
   })
-}
-
-table exit_code(way: WayOut) -> Int {
-  :q or :q_twice => 0
-  :ctrl_c        => 130
-  :terminated    => 143
-  :hung_up       => 129
 }
 
 type Trouble = locked_file | full_disk | frozen_terminal | frozen_in_pause
@@ -181,7 +165,7 @@ test "the report is saved or printed, whatever is stuck as the session ends" wit
     if trouble is :frozen_terminal | :frozen_in_pause { Freezer.freeze() }
     _ = tasks.sleep(2s)
 
-    leave_by(each(WayOut.all), program)
+    leave_by(each(early_ways_out), program)
     if program.wait_for_exit(12s) is none { program.signal(:term) }
     expect program.wait_for_exit(10s) is not none
     match trouble {
@@ -425,7 +409,6 @@ type Action =
   | shorten
   | shorten_in_pause
 
-type Ending = runs_out | q | q_twice | q_in_pause | ctrl_c | terminated | hung_up | input_closed
 type HalfSeconds = Int where 1 <= it <= 48
 type Steps = List<(HalfSeconds, Action)> where it.size <= 16
 
@@ -472,26 +455,15 @@ fn act(edit rider: Player, action: Action) {
 }
 
 // `last_keys` arrive together with any keys that end the session.
-fn end_ride(edit rider: Player, last_keys: Str, ending: Ending) {
+fn end_ride(edit rider: Player, last_keys: Str, ending: WayOut) {
   if not rider.is_riding() { return }
-  rider.press(
-    last_keys + match ending {
-      :q => "q"
-      :q_twice => "qq"
-      :q_in_pause => "pq"
-      :ctrl_c => "\x03"
-      :runs_out | :terminated | :hung_up | :input_closed => ""
-    }
-  )
-
+  rider.press(last_keys + ending.keys)
   if ending is :runs_out | :q {
     return rider.watch(if ending is :q { 13s } else { 1m * rider.minutes })
   }
 
   _ = tasks.sleep(10ms)
-  if ending is :terminated { rider.program.signal(:term) }
-  if ending is :hung_up { rider.program.signal(:hup) }
-  if ending is :input_closed { rider.program.close_input() }
+  act_from_outside(ending, rider.program)
   rider.leave()
 }
 
@@ -563,7 +535,7 @@ fn expect_first_repeats(notes: [Note]) {
 
 // Rides a short session, and compares the report and the progress file with the player's own notes.
 // Progress is kept only if there are `levels` to start from.
-fn ride(steps: [(HalfSeconds, Action)], last_keys: Str, ending: Ending, levels: Levels? = none) {
+fn ride(steps: [(HalfSeconds, Action)], last_keys: Str, ending: WayOut, levels: Levels? = none) {
   with_files(() => {
     write_file("ride.txt", player.phrase_file())
     before = levels else Levels()
@@ -589,7 +561,7 @@ fn ride(steps: [(HalfSeconds, Action)], last_keys: Str, ending: Ending, levels: 
 test "the report has what the player saw and marked, however the ride goes" (
   steps: Steps,
   ends_with_miss: Bool,
-  ending: Ending,
+  ending: WayOut,
 ) with scenarios {
   ride(steps, if ends_with_miss { " " } else { "" }, ending)
 }
@@ -602,7 +574,7 @@ test "the saved levels are those that the player earned, however the ride goes" 
   lines: List<(PhraseNumber, LevelNumber)>,
   steps: Steps,
   ends_with_miss: Bool,
-  ending: Ending,
+  ending: WayOut,
 ) with scenarios {
   var levels = Levels()
   for (phrase, level) in lines { levels[phrase] = level }
@@ -612,12 +584,12 @@ test "the saved levels are those that the player earned, however the ride goes" 
 // Phrase 3 is said, and the ride ends during the first repeat of 1.
 test "each ending saves the last prompt's level by the same rule" with scenarios {
   levels: Levels = Map.of_pairs([(1, 5), (6, 2), (3, 4), (0, 6)])
-  ride([(20, :pause)], each("", " "), each(Ending.all), levels)
+  ride([(20, :pause)], each("", " "), each(WayOut.all), levels)
 }
 
 // Phrase 0 is missed, 1 is said, and the ride ends during the first repeat of 2.
 test "each ending reports the last prompt by the same rule" with scenarios {
-  ride([(48, :miss), (48, :take_back_q)], each("", " "), each(Ending.all))
+  ride([(48, :miss), (48, :take_back_q)], each("", " "), each(WayOut.all))
 }
 
 // The window shrinks in a countdown, at a call, and in the blank before the next repeat.
@@ -922,9 +894,9 @@ test "a miss is saved however the ride ends, and the other lines are kept" with 
     _ = tasks.sleep(1500ms)
     program.type_text(" ")
     _ = tasks.sleep(10ms)
-    way = each(WayOut.all)
+    way = each(early_ways_out)
     leave_by(way, program)
-    expect program.wait_for_exit(8s) == exit_code(way)
+    expect program.wait_for_exit(8s) == way.exit_code
     text = report_in("drill-reports.txt")
     expect text.contains("Phrases:  0 of 1 introduced\nCarried:  1 of 2 asked\n")
     expect text.contains("Still being missed\n  Uno  (One)\n")
@@ -1024,7 +996,7 @@ type Mishap = bad_line | listed_twice | not_utf8 | read_only
 test "progress that can't be saved is left alone, and the report is still saved" with scenarios {
   with_progress(1, two_at_three, () => {
     program = miss_first()
-    (mishap, way) = (each(Mishap.all), each(WayOut.all))
+    (mishap, way) = (each(Mishap.all), each(early_ways_out))
     match mishap {
       :bad_line => write_file("me.txt", two_at_three + "9 | Six | Seis\n")
       :listed_twice => write_file("me.txt", two_at_three + "1 | Two | Dos\n")
@@ -1034,8 +1006,7 @@ test "progress that can't be saved is left alone, and the report is still saved"
 
     before = io.read("me.txt")
     leave_by(way, program)
-    code = if way is :terminated | :hung_up { exit_code(way) } else { 1 }
-    expect program.wait_for_exit(13s) == code and io.read("me.txt") == before
+    expect program.wait_for_exit(13s) == way.exit_code_if_unsaved() and io.read("me.txt") == before
     expect program.stderr().contains("drill: can't save the progress: \"me.txt")
     expect program.stdout().contains("✗") and report_in("drill-reports.txt").contains("✗")
   })
@@ -1074,13 +1045,13 @@ test "progress is saved whatever else is stuck as the session ends" with scenari
     if trouble is :frozen_terminal { Freezer.freeze() }
     _ = tasks.sleep(2s)
 
-    way = each(WayOut.all)
+    way = each(early_ways_out)
     leave_by(way, program)
     if program.wait_for_exit(13s) is none { program.signal(:term) }
     expect program.wait_for_exit(10s) is not none
     expect read_file("me.txt") == "3 | Two | Dos\n1 | One | Uno\n"
     if trouble is :locked_file {
-      expect program.exit_code() == if way is :terminated | :hung_up { exit_code(way) } else { 1 }
+      expect program.exit_code() == way.exit_code_if_unsaved()
       expect program.stderr().contains("can't save the report") and program.stdout().contains("✗")
     }
   })
@@ -1092,7 +1063,7 @@ test "if neither can be saved, both are named and the report is printed" with sc
     program = miss_first()  // Files that are only locked aren't refused.
     way = each(WayOut.q_twice, WayOut.terminated)
     leave_by(way, program)
-    expect program.wait_for_exit(3s) == if way is :terminated { 143 } else { 1 }
+    expect program.wait_for_exit(3s) == way.exit_code_if_unsaved()
     for part in ["report", "progress"] { expect program.stderr().contains("can't save the {part}") }
     expect program.stdout().contains("✗") and read_file("me.txt") == two_at_three
   }))
@@ -1491,7 +1462,7 @@ test "the report has the date of the Space that started the ride, whatever came 
   before: Presses,
   wait: MinutesPassed,
   after: Presses,
-  way: WayOut,
+  way: EarlyWayOut,
 ) with scenarios {
   with_progress(1, one_at_five, () => {
     program = launch(carry_on)
@@ -1502,7 +1473,7 @@ test "the report has the date of the Space that started the ride, whatever came 
     _ = tasks.sleep(9s)
     press_over_time(program, after)
     leave_by(way, program)
-    expect program.wait_for_exit(1s) == exit_code(way)
+    expect program.wait_for_exit(1s) == way.exit_code
     expect read_file("drill-reports.txt") is some(saved)
       and saved.starts_with("Phrase drill, {started[..16].replace("T", " ")} UTC\n")
   })
