@@ -163,4 +163,4 @@ Nothing is proved about panics. Indexes and arithmetic that aren't proved safe a
 | report.stet | The report's text |
 | main.stet | The options, the terminal and the files |
 | model.tests | The plain model of the schedule |
-| whole_program/support/ | The player who rides the whole program, and a terminal that can freeze |
+| whole_program/support/ | Helpers for the tests of the whole program: the simulated machine, sample files, the terminal's picture, a terminal that can freeze, the ways out of a ride, and a simulated player |

@@ -11,43 +11,31 @@ import ./clock_text
 import ./helpers { LineEnding }
 import ./whole_program/support/monitor { Monitor, screen, screen_after }
 import ./whole_program/support/player { Note, Player }
+import ./whole_program/support/samples {
+  calls, first_miss, number_lines, numbers, one_at_five, two_at_three,
+}
 import ./whole_program/support/way_out {
   EarlyWayOut, WayOut, act_from_outside, early_ways_out, leave_by,
 }
-import ./whole_program/support/freezer { FreezableOutput, Freezer, Intake }
+import ./whole_program/support/freezer { Freezer, Intake }
+import ./whole_program/support/machine {
+  carry_on, disk_listing, launch, miss_at, refusal_of, ride_for, saved_reports, undated_report,
+  with_phrases, with_progress,
+}
 
 with Freezer = Intake {}
 
-const calls = "Opponent behind | ¡Atrás!\nNobody near | ¡Solo!\n"
-
-fn with_files(scene: fn()) {
-  files: List<(Str, [u8])> = [("calls.txt", calls), ("bad.txt", "a | b\nc\n")]
-  scenarios.run(
-    () => with Stdout = FreezableOutput {} { main() },
-    autostart: false,
-    files: files,
-    scene,
-  )
-}
-
-// Starts the program on a terminal, and waits for its first screen.
-fn launch(arguments: Str) -> HostProcess {
-  program = start_command(arguments, has_terminal: true)
-  expect becomes_true(1s, () => screen(program).contains("READY"))
-  program
-}
-
 test "quitting before the start leaves no report" with scenarios {
-  with_files(() => {
-    program = launch("calls.txt")
+  with_phrases(calls, () => {
+    program = launch("p.txt")
     program.type_text("q")
     expect program.wait_for_exit(1s) == 0 and read_file("drill-reports.txt") is none
   })
 }
 
 test "a file that can't be used is explained" with scenarios {
-  with_files(() => {
-    expect run_command("bad.txt") == CommandResult {
+  with_phrases("a | b\nc\n", () => {
+    expect run_command("p.txt") == CommandResult {
       exit_code: 2,
       stderr: "drill: can't read the phrases: line 2: expected a situation, a | and a call\n",
     }
@@ -60,9 +48,8 @@ test "a file that can't be used is explained" with scenarios {
 }
 
 test "a phrase that begins with a shirt number is drilled and reported" with scenarios {
-  with_files(() => {
-    write_file("shirts.txt", "#9 is unmarked | ¡Al nueve!\nMan on | ¡Cuidado!\n")
-    program = launch("shirts.txt")
+  with_phrases("#9 is unmarked | ¡Al nueve!\nMan on | ¡Cuidado!\n", () => {
+    program = launch("p.txt")
     expect screen(program).contains("0 of 2 phrases")
     program.type_text(" ")
     _ = tasks.sleep(1s)
@@ -70,17 +57,16 @@ test "a phrase that begins with a shirt number is drilled and reported" with sce
 
     program.type_text("q")
     expect program.wait_for_exit(8s) == 0
-    saved = read_file("drill-reports.txt") else panic("there's no report")
+    saved = saved_reports()
     expect saved.contains("Introduced, but not asked\n  ¡Al nueve!  (#9 is unmarked)\n")
     expect saved.contains("Not reached\n  ¡Cuidado!  (Man on)\n")
   })
 }
 
 test "any other line that begins with # is a comment" with scenarios {
-  with_files(() => {
-    comments = "#\n#Defending\n#Man on | ¡Cuidado!\n# 9 is free | ¡Libre!\n##9 is free | ¡Libre!\n"
-    write_file("shirts.txt", "{comments}  #10 wants it | ¡Al diez!\n")
-    program = launch("shirts.txt")
+  comments = "#\n#Defending\n#Man on | ¡Cuidado!\n# 9 is free | ¡Libre!\n##9 is free | ¡Libre!\n"
+  with_phrases("{comments}  #10 wants it | ¡Al diez!\n", () => {
+    program = launch("p.txt")
     expect screen(program).contains("0 of 1 phrase ")
     program.type_text(" ")
     expect becomes_true(1s, () => screen(program).contains("#10 wants it"))
@@ -88,28 +74,24 @@ test "any other line that begins with # is a comment" with scenarios {
 }
 
 test "a shirt number with no call is a bad line" with scenarios {
-  with_files(() => {
-    write_file("shirts.txt", "Man on | ¡Cuidado!\n#10 wants it\n")
-    program = start_command("shirts.txt", has_terminal: true)
-    expect program.wait_for_exit(1s) == 2 and program.stdout().is_empty()
-    expect program.stderr().contains("line 2: expected a situation, a | and a call")
+  with_phrases("Man on | ¡Cuidado!\n#10 wants it\n", () => {
+    expect refusal_of("p.txt").contains("line 2: expected a situation, a | and a call")
   })
 }
 
 test "it says so if there's no terminal" with scenarios {
-  with_files(() => {
-    result = run_command("calls.txt")
+  with_phrases(calls, () => {
+    result = run_command("p.txt")
     expect result.exit_code == 1 and result.stderr.contains("can't use the terminal")
   })
 }
 
 test "a session runs to its end with no key but the first" with scenarios {
-  with_files(() => {
-    program = launch("calls.txt --minutes 2")
-    program.type_text(" ")
+  with_phrases(calls, () => {
+    program = ride_for(0s, "p.txt --minutes 2")
     expect program.wait_for_exit(85s) is none
     expect program.wait_for_exit(5s) == 0
-    saved = read_file("drill-reports.txt") else panic("there's no report")
+    saved = saved_reports()
     expect saved.contains(
       "Time:     1:28 of 2:00\nPhrases:  2 of 2 introduced\nRepeats:  4 asked, 0"
     )
@@ -118,36 +100,24 @@ test "a session runs to its end with no key but the first" with scenarios {
 }
 
 test "a session lasts 20 minutes by default" with scenarios {
-  with_files(() => { expect screen(launch("calls.txt")).contains(" 20:00 left") })
+  with_phrases(calls, () => { expect screen(launch("p.txt")).contains(" 20:00 left") })
 }
 
 test "a length that's out of range is refused" with scenarios {
-  with_files(() => {
-    result = run_command("calls.txt --minutes {each(-1, 1, 1441)}")
+  with_phrases(calls, () => {
+    result = run_command("p.txt --minutes {each(-1, 1, 1441)}")
     expect result
       == CommandResult { exit_code: 2, stderr: "drill: --minutes must be 2 to 1440 (see --help)\n" }
   })
 }
 
-// Starts a session, and misses the first repeat, which is then still on the screen.
-fn launch_and_miss(arguments: Str) -> HostProcess {
-  program = launch(arguments)
-  program.type_text(" ")
-  _ = tasks.sleep(25s)
-  program.type_text(" ")
-  expect becomes_true(1s, () => screen(program).contains("MISSED"))
-  program
-}
-
-const first_miss = "Still being missed\n  ¡Atrás!  (Opponent behind)\n"
-
 test "a miss reaches the report however the session ends" with scenarios {
-  with_files(() => {
-    program = launch_and_miss("calls.txt --report out.txt")
+  with_phrases(calls, () => {
+    program = miss_at(25s, "p.txt --report out.txt")
     way = each(early_ways_out)
     leave_by(way, program)
     expect program.wait_for_exit(12s) == way.exit_code
-    expect read_file("out.txt") is some(saved) and saved.contains(first_miss)
+    expect saved_reports("out.txt").contains(first_miss)
   })
 }
 
@@ -155,8 +125,8 @@ type Trouble = locked_file | full_disk | frozen_terminal | frozen_in_pause
 
 // A shutdown comes afterward, for a program that's still there.
 test "the report is saved or printed, whatever is stuck as the session ends" with scenarios {
-  with_files(() => {
-    program = launch_and_miss("calls.txt")
+  with_phrases(calls, () => {
+    program = miss_at(25s, "p.txt")
     trouble = each(Trouble.all)
     _lock = if trouble is :locked_file { some(io.lock("drill-reports.txt")) } else { none }
     if trouble is :full_disk { scenarios.set_disk_fault(:full) }
@@ -170,30 +140,24 @@ test "the report is saved or printed, whatever is stuck as the session ends" wit
     expect program.wait_for_exit(10s) is not none
     match trouble {
       :locked_file | :full_disk => expect program.stdout().contains(first_miss)
-      :frozen_terminal | :frozen_in_pause =>
-        expect read_file("drill-reports.txt") is some(saved) and saved.contains(first_miss)
+      :frozen_terminal | :frozen_in_pause => expect saved_reports().contains(first_miss)
     }
   })
 }
 
 test "two sessions that end together both add to the earlier reports" with scenarios {
-  with_files(() => {
+  with_phrases(calls, () => {
     write_file("drill-reports.txt", "Last week\n")
-    programs = [launch_and_miss("calls.txt"), launch_and_miss("calls.txt")]
+    programs = [miss_at(25s, "p.txt"), miss_at(25s, "p.txt")]
     for program in programs { program.type_text("qq") }
     for program in programs { expect program.wait_for_exit(1s) == 0 }
-    saved = read_file("drill-reports.txt") else panic("there's no report")
+    saved = saved_reports()
     expect saved.starts_with("Last week\nPhrase drill, ") and saved.count(first_miss) == 2
   })
 }
 
-// Every name on the disk, with its kind and size.
-fn disk_listing() -> List<Text> {
-  io.walk(".", _ => true).map(entry => "{entry.name} {entry.stat.kind} {entry.stat.size}")
-}
-
 test "a report file that can't be written is refused before the first screen" with scenarios {
-  with_files(() => {
+  with_phrases(calls, () => {
     (option, message) = each(
       ("--report no/dir/r.txt", "\"no/dir/r.txt\": no such file or folder"),
       ("--report .", "\".\": it's a folder"),
@@ -201,11 +165,7 @@ test "a report file that can't be written is refused before the first screen" wi
     )
 
     io.make_folders("drill-reports.txt")
-    before = disk_listing()
-    program = start_command("calls.txt {option}", has_terminal: true)
-    expect program.wait_for_exit(1s) == 2 and program.stdout().is_empty()
-    expect program.stderr() == "drill: can't use the report's file: {message}\n"
-    expect disk_listing() == before
+    expect refusal_of("p.txt {option}") == "drill: can't use the report's file: {message}\n"
   })
 }
 
@@ -261,7 +221,7 @@ fn set_up(occupant: Occupant, path: Path) {
 }
 
 test "a ride starts just if its report can be saved, and the check changes nothing" with scenarios {
-  with_files(() => {
+  with_phrases(calls, () => {
     (occupant, permission, is_default) =
       (each(Occupant.all), each(Permission.all), each(false, true))
     folder: Path = if is_default { "/here" } else { "/here/out" }
@@ -273,7 +233,7 @@ test "a ride starts just if its report can be saved, and the check changes nothi
 
     file_details.chmod(folder, permission.mode)
     option = if is_default { "" } else { "--report out/drill-reports.txt" }
-    program = start_command("calls.txt {option}", has_terminal: true)
+    program = start_command("p.txt {option}", has_terminal: true)
     _ = tasks.sleep(100ms)
     file_details.chmod(folder, Permission.all_rights.mode)
     expect disk_listing() == before
@@ -307,12 +267,12 @@ test "a report file that's too busy to open is accepted"
 }
 
 test "sessions that start as another saves the first report don't lose it" with scenarios {
-  with_files(() => {
+  with_phrases(calls, () => {
     names = io.list_names(".")
-    ending = launch_and_miss("calls.txt")
+    ending = miss_at(25s, "p.txt")
     ending.type_text("qq")
     _ = tasks.sleep(1ms * each(0..12))
-    starting = List.filled_by(2, _ => start_command("calls.txt", has_terminal: true))
+    starting = List.filled_by(2, _ => start_command("p.txt", has_terminal: true))
     expect ending.wait_for_exit(1s) == 0
     for program in starting {
       expect becomes_true(1s, () => screen(program).contains("READY"))
@@ -320,18 +280,18 @@ test "sessions that start as another saves the first report don't lose it" with 
       expect program.wait_for_exit(1s) == 0
     }
 
-    expect read_file("drill-reports.txt") is some(saved) and saved.count(first_miss) == 1
+    expect saved_reports().count(first_miss) == 1
     expect io.list_names(".") == (names + ["drill-reports.txt"]).sorted()
   })
 }
 
 test "quitting before the start leaves the report's folder as it was" with scenarios {
-  with_files(() => {
+  with_phrases(calls, () => {
     io.make_folders("out")
     earlier: Text? = each(none, some(""), some("Last week\n"), some("No last newline"))
     if earlier is some(text) { write_file("out/r.txt", text) }
     before = io.list("out")
-    program = launch("calls.txt --report out/r.txt")
+    program = launch("p.txt --report out/r.txt")
     program.type_text("q")
     expect program.wait_for_exit(1s) == 0
     expect io.list("out") == before and read_file("out/r.txt") == earlier
@@ -339,9 +299,9 @@ test "quitting before the start leaves the report's folder as it was" with scena
 }
 
 test "the report is printed if its folder is removed once the first screen is up" with scenarios {
-  with_files(() => {
+  with_phrases(calls, () => {
     io.make_folders("out")
-    program = launch("calls.txt --report out/r.txt")
+    program = launch("p.txt --report out/r.txt")
     io.remove("out")
     program.type_text(" ")
     _ = tasks.sleep(1s)
@@ -353,9 +313,9 @@ test "the report is printed if its folder is removed once the first screen is up
 }
 
 test "a report that can't be saved is still printed" with scenarios {
-  with_files(() => {
+  with_phrases(calls, () => {
     io.make_folders("gone")
-    program = launch_and_miss("calls.txt --report gone/out.txt")
+    program = miss_at(25s, "p.txt --report gone/out.txt")
     io.remove("gone")
     program.type_text("qq")
     expect program.wait_for_exit(1s) == 1
@@ -365,8 +325,8 @@ test "a report that can't be saved is still printed" with scenarios {
 }
 
 test "a report is printed if another program keeps its file locked" with scenarios {
-  with_files(() => {
-    program = launch_and_miss("calls.txt")
+  with_phrases(calls, () => {
+    program = miss_at(25s, "p.txt")
     _lock = io.lock("drill-reports.txt")
     program.type_text("qq")
     expect program.wait_for_exit(5s) == 1
@@ -376,20 +336,20 @@ test "a report is printed if another program keeps its file locked" with scenari
 }
 
 test "a report that can't be printed is still saved" with scenarios {
-  with_files(() => {
-    program = launch_and_miss("calls.txt")
+  with_phrases(calls, () => {
+    program = miss_at(25s, "p.txt")
     program.close_output()
     program.type_text("qq")
 
     // The simulation closes the output as a pipe, hence this code. A real terminal hangs up.
     expect program.wait_for_exit(1s) == 141 and program.stderr().contains("can't print the report")
-    expect read_file("drill-reports.txt") is some(saved) and saved.contains(first_miss)
+    expect saved_reports().contains(first_miss)
   })
 }
 
 test "the report is never added to the phrases" with scenarios {
-  with_files(() => {
-    expect run_command("calls.txt --report ./calls.txt") == CommandResult {
+  with_phrases(calls, () => {
+    expect run_command("p.txt --report ./p.txt") == CommandResult {
       exit_code: 2,
       stderr: "drill: the report can't go in the file of phrases\n",
     }
@@ -536,13 +496,11 @@ fn expect_first_repeats(notes: [Note]) {
 // Rides a short session, and compares the report and the progress file with the player's own notes.
 // Progress is kept only if there are `levels` to start from.
 fn ride(steps: [(HalfSeconds, Action)], last_keys: Str, ending: WayOut, levels: Levels? = none) {
-  with_files(() => {
-    write_file("ride.txt", player.phrase_file())
+  with_phrases(player.phrase_file(), () => {
     before = levels else Levels()
     if levels is not none { write_file("me.txt", progress_file(before)) }
     option = if levels is none { "" } else { "--progress me.txt" }
-    program =
-      start_command("ride.txt --minutes {player.first_minutes} {option}", has_terminal: true)
+    program = start_command("p.txt --minutes {player.first_minutes} {option}", has_terminal: true)
     var rider = Player.new(program, known: before.keys())
     for (half_seconds, action) in steps {
       rider.watch(500ms * half_seconds)
@@ -606,10 +564,7 @@ test "no prompt goes by or is marked unseen while the terminal is frozen" with s
 // 0.4s into that blank, so the frame that first has Two is held up from 0.6s into the freeze.
 // Returns the report.
 fn ride_with_space_in_freeze(before_space: Duration, after_space: Duration) -> Text {
-  write_file("three.txt", "One | Uno\nTwo | Dos\nThree | Tres\n")
-  program = launch("three.txt --minutes 5")
-  program.type_text(" ")
-  _ = tasks.sleep(34500ms)
+  program = ride_for(34500ms, "p.txt --minutes 5")
   expect screen(program).contains("Uno")
   while screen(program).contains("Uno") { _ = tasks.sleep(10ms) }
   _ = tasks.sleep(400ms)
@@ -625,13 +580,13 @@ fn ride_with_space_in_freeze(before_space: Duration, after_space: Duration) -> T
   expect screen(program).contains("Two") and not screen(program).contains("Dos")
   program.type_text("q")
   expect program.wait_for_exit(12s) == 0
-  read_file("drill-reports.txt") else panic("there's no report")
+  saved_reports()
 }
 
 const two_was_said = "  Dos  (Two)\n      ✓   missed 0 of 1"
 
 test "Space in a short freeze doesn't mark the repeat that the freeze hides" with scenarios {
-  with_files(() => {
+  with_phrases(numbers(3), () => {
     // The shortest of these holds the frame up for 0.3s.
     saved = ride_with_space_in_freeze(each(1200ms, 700ms), each(1s, 200ms, 500ms, 4s))
     expect saved.cut_text("Never missed\n").1 is some(listed) and listed.contains(two_was_said)
@@ -639,33 +594,17 @@ test "Space in a short freeze doesn't mark the repeat that the freeze hides" wit
 }
 
 test "Space in a freeze still marks the repeat whose blank isn't over" with scenarios {
-  with_files(() => {
+  with_phrases(numbers(3), () => {
     saved = ride_with_space_in_freeze(300ms, each(100ms, 2s))
     expect saved.contains("Still being missed\n  Uno  (One)\n      ✗ ")
     expect saved.contains("Never missed\n{two_was_said}")
   })
 }
 
-const numbers: List<Text> = [
-  "One | Uno", "Two | Dos", "Three | Tres", "Four | Cuatro", "Five | Cinco", "Six | Seis",
-  "Seven | Siete",
-]
-
-// Runs a scene with the first `count` of those in numbers.txt, and with `saved` in me.txt.
-fn with_progress(count: Size, saved: Str?, scene: fn()) {
-  with_files(() => {
-    write_file("numbers.txt", numbers[..count].join("\n"))
-    if saved is some(text) { write_file("me.txt", text) }
-    scene()
-  })
-}
-
-const carry_on = "numbers.txt --progress me.txt"
-
 test "the first screen counts carried phrases, and the timeline has them as repeats"
     with scenarios {
-  with_progress(3, "3 | One | Uno\n3 | Two | Dos\n", () => {
-    expect not screen(launch("numbers.txt")).contains("carried")
+  with_progress(numbers(3), two_at_three, () => {
+    expect not screen(launch("p.txt")).contains("carried")
     program = launch("{carry_on} --minutes 2")
     for words in [
       "0 of 3 phrases",
@@ -683,15 +622,6 @@ test "the first screen counts carried phrases, and the timeline has them as repe
   })
 }
 
-// Returns what the program said, having checked that it opened no screen and changed nothing.
-fn refusal_of(arguments: Str) -> Text {
-  before = (disk_listing(), io.read("numbers.txt"))
-  program = start_command(arguments, has_terminal: true)
-  expect program.wait_for_exit(1s) == 2 and program.stdout().is_empty()
-  expect (disk_listing(), io.read("numbers.txt")) == before
-  program.stderr()
-}
-
 const unusable = "drill: can't use the progress file: "
 
 test "a bad progress file is refused by its line" with scenarios {
@@ -701,23 +631,21 @@ test "a bad progress file is refused by its line" with scenarios {
     ("3 | One | Uno\n\n4 | One | Uno\n", "line 3: this phrase is listed twice"),
   )
 
-  with_progress(2, saved, () => {
+  with_progress(numbers(2), saved, () => {
     expect refusal_of(carry_on) == "{unusable}\"me.txt\": {reason}\n"
     expect read_file("me.txt") == saved
   })
 }
 
 test "a phrase that's listed twice is refused only if progress is kept" with scenarios {
-  with_files(() => {
-    write_file("numbers.txt", "One | Uno\nTwo | Dos\nOne|Uno\n")
-    expect refusal_of(carry_on)
-      .ends_with(": \"numbers.txt\": line 3: this phrase is listed twice\n")
-    expect screen(launch("numbers.txt")).contains("0 of 3 phrases")
+  with_phrases("One | Uno\nTwo | Dos\nOne|Uno\n", () => {
+    expect refusal_of(carry_on).ends_with(": \"p.txt\": line 3: this phrase is listed twice\n")
+    expect screen(launch("p.txt")).contains("0 of 3 phrases")
   })
 }
 
 test "a progress file that can't be read or saved is refused" with scenarios {
-  with_progress(1, none, () => {
+  with_phrases(numbers(1), () => {
     (name, reason) = each(
       ("no/dir/me.txt", "no such file or folder"),
       ("folder", "it's a folder"),
@@ -737,15 +665,15 @@ test "a progress file that can't be read or saved is refused" with scenarios {
     file_details.chmod("read_only.txt", 0o400)
     file_details.chmod("write_only.txt", 0o200)
     file_details.chmod("closed", 0o500)
-    said = refusal_of("numbers.txt --progress {name}")
+    said = refusal_of("p.txt --progress {name}")
     expect said.contains("{unusable}\"{name}") and said.contains(reason)
   })
 }
 
 test "a progress file that's also another of the files is refused, by any name" with scenarios {
-  with_progress(1, none, () => {
+  with_phrases(numbers(1), () => {
     (name, option, other) = each(
-      ("./numbers.txt", "", "file of phrases"),
+      ("./p.txt", "", "file of phrases"),
       ("hard_link", "", "file of phrases"),
       ("./drill-reports.txt", "", "report's file"),
       ("out/r.txt", "--report out_link/r.txt", "report's file"),
@@ -755,26 +683,12 @@ test "a progress file that's also another of the files is refused, by any name" 
 
     io.make_folders("out")
     if each(false, true) { write_file("out/r.txt", "") }
-    file_details.make_hard_link("numbers.txt", "hard_link")
+    file_details.make_hard_link("p.txt", "hard_link")
     file_details.make_symlink("/here/out", "out_link")
     file_details.make_symlink("/here/out/r.txt", "link")
-    expect refusal_of("numbers.txt --progress {name} {option}")
+    expect refusal_of("p.txt --progress {name} {option}")
       == "{unusable}\"{name}\": it's also the {other}\n"
   })
-}
-
-// Launches a session, starts it, and lets this much of it go by.
-fn ride_for(time: Duration, arguments: Str = carry_on) -> HostProcess {
-  program = launch(arguments)
-  program.type_text(" ")
-  _ = tasks.sleep(time)
-  program
-}
-
-// The lines after a report's first, which has its date.
-fn report_in(path: Str) -> Text {
-  saved = read_file(path) else panic("there's no report")
-  saved.cut('\n').1 else panic("it has one line")
 }
 
 // The session's time, from the time that the status line says is left.
@@ -795,7 +709,8 @@ fn prompts_of(program: HostProcess, minutes: Int, last: Str? = none) -> List<Tex
   while program.wait_for_exit(100ms) is none {
     shown = monitor.look()
     lines = shown.lines().map(line => line.trim())
-    situation = lines.first_where(line => numbers.any(phrase => phrase.starts_with("{line} |")))
+    situation =
+      lines.first_where(line => number_lines.any(phrase => phrase.starts_with("{line} |")))
     if is_blank and situation is some(name) {
       countdown = lines.first_where(line => line.to_int() is not none)
       to_answer = if countdown is some(left) { "{left}s" } else { "new" }
@@ -810,15 +725,15 @@ fn prompts_of(program: HostProcess, minutes: Int, last: Str? = none) -> List<Tex
 }
 
 test "a first ride is as it is without the option, and the next carries on from it" with scenarios {
-  with_progress(3, none, () => {
-    plain = ride_for(0s, "numbers.txt --minutes 2 --report plain.txt")
+  with_phrases(numbers(3), () => {
+    plain = ride_for(0s, "p.txt --minutes 2 --report plain.txt")
     expected = prompts_of(plain, 2)
     first = launch("{carry_on} --minutes 2 --report first.txt")
     expect screen(first).contains("0 carried, 3 new")
     first.type_text(" ")
     expect prompts_of(first, 2) == expected and first.exit_code() == 0
-    expect report_in("first.txt") == report_in("plain.txt")
-    expect report_in("first.txt").contains("Not reached\n  Tres  (Three)\n")
+    expect undated_report("first.txt") == undated_report("plain.txt")
+    expect undated_report("first.txt").contains("Not reached\n  Tres  (Three)\n")
     expect read_file("me.txt") == "3 | One | Uno\n3 | Two | Dos\n"
 
     second = ride_for(0s, "{carry_on} --minutes 2")
@@ -827,7 +742,7 @@ test "a first ride is as it is without the option, and the next carries on from 
     _ = tasks.sleep(9s)
     expect prompts_of(second, 2) == ["Three 0:43 7s", "Three 1:25 6s"] and second.exit_code() == 0
     expect read_file("me.txt") == "4 | One | Uno\n4 | Two | Dos\n3 | Three | Tres\n"
-    expect report_in("drill-reports.txt") == """
+    expect undated_report() == """
       Time:     1:36 of 2:00
       Phrases:  1 of 1 introduced
       Carried:  2 of 2 asked
@@ -849,7 +764,7 @@ test "a first ride is as it is without the option, and the next carries on from 
 test "carried and new phrases take turns, and are saved in order of their last repeats"
     with scenarios {
   saved = "4 | Five | Cinco\n6 | One | Uno\n1 | Four | Cuatro\n4 | Two | Dos\n6 | Six | Seis\n"
-  with_progress(7, saved, () => {
+  with_progress(numbers(7), saved, () => {
     program = ride_for(0s, "{carry_on} --minutes 5")
     expect prompts_of(program, 5, last: "Six") == [
       "Four 0:00 7s", "Five 0:12 4s", "Two 0:21 4s", "Three 0:30 new", "One 0:38 2s",
@@ -857,7 +772,7 @@ test "carried and new phrases take turns, and are saved in order of their last r
     ]
     program.type_text("q")
     expect program.wait_for_exit(8s) == 0
-    text = report_in("drill-reports.txt")
+    text = undated_report()
     expect text.contains("Phrases:  1 of 2 introduced\nCarried:  5 of 5 asked\n")
     expect text.ends_with("Not reached\n  Siete  (Seven)\n\n")
     expect read_file("me.txt") == """
@@ -873,21 +788,20 @@ test "carried and new phrases take turns, and are saved in order of their last r
 }
 
 test "a carried phrase that's missed is saved at the level that it climbs back to" with scenarios {
-  with_progress(1, "6 | One | Uno\n", () => {
+  with_progress(numbers(1), "6 | One | Uno\n", () => {
     program = ride_for(0s, "{carry_on} --minutes 2")
     expect prompts_of(program, 2, last: "One") == ["One 0:00 2s"]
     _ = tasks.sleep(1s)
     program.type_text(" ")
     _ = tasks.sleep(7s)
     expect prompts_of(program, 2) == ["One 0:22 7s", "One 1:04 6s"]
-    expect report_in("drill-reports.txt")
-      .contains("✗ ✓ ✓   missed 1 of 3, was 2s, now 5s to answer")
+    expect undated_report().contains("✗ ✓ ✓   missed 1 of 3, was 2s, now 5s to answer")
     expect read_file("me.txt") == "3 | One | Uno\n"
   })
 }
 
 test "a miss is saved however the ride ends, and the other lines are kept" with scenarios {
-  with_progress(3, "6 | One | Uno\n2 | Gone | Ido\n6|Two|Dos\n5 | Three | Trés\n", () => {
+  with_progress(numbers(3), "6 | One | Uno\n2 | Gone | Ido\n6|Two|Dos\n5 | Three | Trés\n", () => {
     program = launch("{carry_on} --minutes 5")
     expect screen(program).contains("2 carried, 1 new")
     program.type_text(" ")
@@ -897,7 +811,7 @@ test "a miss is saved however the ride ends, and the other lines are kept" with 
     way = each(early_ways_out)
     leave_by(way, program)
     expect program.wait_for_exit(8s) == way.exit_code
-    text = report_in("drill-reports.txt")
+    text = undated_report()
     expect text.contains("Phrases:  0 of 1 introduced\nCarried:  1 of 2 asked\n")
     expect text.contains("Still being missed\n  Uno  (One)\n")
     expect text.ends_with(
@@ -909,33 +823,23 @@ test "a miss is saved however the ride ends, and the other lines are kept" with 
 
 test "a ride with no repeat saves no progress" with scenarios {
   saved: Str? = each(none, some("\n2|Gone|Ido"))
-  with_progress(1, saved, () => {
+  with_progress(numbers(1), saved, () => {
     before = disk_listing()
     unstarted = launch(carry_on)
     unstarted.type_text("q")
     expect unstarted.wait_for_exit(1s) == 0 and disk_listing() == before
 
-    program = ride_for(1s)
+    program = ride_for(1s, carry_on)
     program.type_text("q")
     expect program.wait_for_exit(8s) == 0 and read_file("drill-reports.txt") is not none
     expect read_file("me.txt") == saved and screen(launch(carry_on)).contains("0 carried, 1 new")
   })
 }
 
-const two_at_three = "3 | One | Uno\n3 | Two | Dos\n"
-
-// Starts a session whose first prompt is a repeat, and misses that.
-fn miss_first(arguments: Str = carry_on) -> HostProcess {
-  program = ride_for(1500ms, arguments)
-  program.type_text(" ")
-  expect becomes_true(1s, () => screen(program).contains("MISSED"))
-  program
-}
-
 test "sessions that overlap keep each other's work" with scenarios {
-  with_progress(1, two_at_three, () => {
+  with_progress(numbers(1), two_at_three, () => {
     write_file("two.txt", "Two | Dos")
-    (first, second) = (ride_for(0s), miss_first("two.txt --progress me.txt"))
+    (first, second) = (ride_for(0s, carry_on), miss_at(1500ms, "two.txt --progress me.txt"))
     second.type_text("p")
     first.type_text("q")
     expect first.wait_for_exit(11s) == 0
@@ -947,8 +851,8 @@ test "sessions that overlap keep each other's work" with scenarios {
 
 test "the later session to end wins, even if the earlier is kept waiting for its report"
     with scenarios {
-  with_progress(1, two_at_three, () => {
-    (later, earlier) = (ride_for(11s), miss_first("{carry_on} --report locked.txt"))
+  with_progress(numbers(1), two_at_three, () => {
+    (later, earlier) = (ride_for(11s, carry_on), miss_at(1500ms, "{carry_on} --report locked.txt"))
     lock = io.lock("locked.txt")
     earlier.type_text("qq")
     _ = tasks.sleep(500ms)
@@ -961,10 +865,10 @@ test "the later session to end wins, even if the earlier is kept waiting for its
 }
 
 test "sessions that end together all save, as another starts" with scenarios {
-  with_progress(3, each(none, some("5 | Gone | Ido\n")), () => {
+  with_progress(numbers(3), each(none, some("5 | Gone | Ido\n")), () => {
     earlier = read_file("me.txt") else ""
     programs = List.filled_by(3, at => {
-      write_file("{at}.txt", numbers[at])
+      write_file("{at}.txt", number_lines[at])
       ride_for(0s, "{at}.txt --progress me.txt")
     })
 
@@ -976,7 +880,7 @@ test "sessions that end together all save, as another starts" with scenarios {
     for program in programs { expect program.wait_for_exit(2s) == 0 }
     saved = read_file("me.txt") else panic("nothing was saved")
     expect saved.starts_with(earlier) and saved.lines().size == earlier.lines().size + 3
-    for phrase in numbers[..3] { expect saved.contains("2 | {phrase}\n") }
+    for phrase in number_lines[..3] { expect saved.contains("2 | {phrase}\n") }
   })
 }
 
@@ -994,8 +898,8 @@ fn with_progress_locked(scene: fn()) {
 type Mishap = bad_line | listed_twice | not_utf8 | read_only
 
 test "progress that can't be saved is left alone, and the report is still saved" with scenarios {
-  with_progress(1, two_at_three, () => {
-    program = miss_first()
+  with_progress(numbers(1), two_at_three, () => {
+    program = miss_at(1500ms, carry_on)
     (mishap, way) = (each(Mishap.all), each(early_ways_out))
     match mishap {
       :bad_line => write_file("me.txt", two_at_three + "9 | Six | Seis\n")
@@ -1008,24 +912,24 @@ test "progress that can't be saved is left alone, and the report is still saved"
     leave_by(way, program)
     expect program.wait_for_exit(13s) == way.exit_code_if_unsaved() and io.read("me.txt") == before
     expect program.stderr().contains("drill: can't save the progress: \"me.txt")
-    expect program.stdout().contains("✗") and report_in("drill-reports.txt").contains("✗")
+    expect program.stdout().contains("✗") and undated_report().contains("✗")
   })
 }
 
 test "a progress file that's kept busy is left alone, and the report is still saved"
     with scenarios {
-  with_progress(1, two_at_three, () => with_progress_locked(() => {
-    program = miss_first()
+  with_progress(numbers(1), two_at_three, () => with_progress_locked(() => {
+    program = miss_at(1500ms, carry_on)
     program.type_text("qq")
     expect program.wait_for_exit(3s) == 1 and read_file("me.txt") == two_at_three
     expect program.stderr() == "drill: can't save the progress: \"me.txt\": it's busy\n"
-    expect program.stdout().contains("✗") and report_in("drill-reports.txt").contains("✗")
+    expect program.stdout().contains("✗") and undated_report().contains("✗")
   }))
 }
 
 test "a signal during the save doesn't stop it, and a kill doesn't tear it" with scenarios {
-  with_progress(1, two_at_three, () => {
-    program = miss_first()
+  with_progress(numbers(1), two_at_three, () => {
+    program = miss_at(1500ms, carry_on)
     scenarios.set_disk_fault(:slow(100ms), optional: true)
     program.type_text("qq")
     _ = tasks.sleep(1ms + 40ms * each(0..10))
@@ -1038,8 +942,8 @@ test "a signal during the save doesn't stop it, and a kill doesn't tear it" with
 }
 
 test "progress is saved whatever else is stuck as the session ends" with scenarios {
-  with_progress(1, two_at_three, () => {
-    program = miss_first()
+  with_progress(numbers(1), two_at_three, () => {
+    program = miss_at(1500ms, carry_on)
     trouble = each(Trouble.locked_file, Trouble.frozen_terminal)
     _lock = if trouble is :locked_file { some(io.lock("drill-reports.txt")) } else { none }
     if trouble is :frozen_terminal { Freezer.freeze() }
@@ -1058,9 +962,9 @@ test "progress is saved whatever else is stuck as the session ends" with scenari
 }
 
 test "if neither can be saved, both are named and the report is printed" with scenarios {
-  with_progress(1, two_at_three, () => with_progress_locked(() => {
+  with_progress(numbers(1), two_at_three, () => with_progress_locked(() => {
     _lock = io.lock("drill-reports.txt")
-    program = miss_first()  // Files that are only locked aren't refused.
+    program = miss_at(1500ms, carry_on)  // Files that are only locked aren't refused.
     way = each(WayOut.q_twice, WayOut.terminated)
     leave_by(way, program)
     expect program.wait_for_exit(3s) == way.exit_code_if_unsaved()
@@ -1070,8 +974,8 @@ test "if neither can be saved, both are named and the report is printed" with sc
 }
 
 test "a full disk leaves the progress as it was" with scenarios {
-  with_progress(1, two_at_three, () => {
-    program = miss_first()
+  with_progress(numbers(1), two_at_three, () => {
+    program = miss_at(1500ms, carry_on)
     scenarios.set_disk_fault(:full)
     program.type_text("qq")
     expect program.wait_for_exit(1s) == 1 and program.stdout().contains("✗")
@@ -1080,12 +984,12 @@ test "a full disk leaves the progress as it was" with scenarios {
 }
 
 test "a progress file on a disk that has hung doesn't hold up the report" with scenarios {
-  with_progress(1, two_at_three, () => {
-    program = miss_first()
+  with_progress(numbers(1), two_at_three, () => {
+    program = miss_at(1500ms, carry_on)
     scenarios.set_disk_fault(:stalled("me.txt"))
     program.type_text("qq")
     _ = tasks.sleep(1s)
-    expect report_in("drill-reports.txt").contains("✗")
+    expect undated_report().contains("✗")
     scenarios.set_disk_fault(:ok)
     expect program.wait_for_exit(1s) == 0
     expect read_file("me.txt") == "3 | Two | Dos\n1 | One | Uno\n"
@@ -1093,8 +997,8 @@ test "a progress file on a disk that has hung doesn't hold up the report" with s
 }
 
 test "what the tutor changes during the ride is kept, unless the phrase was asked" with scenarios {
-  with_progress(2, two_at_three, () => {
-    program = miss_first()
+  with_progress(numbers(2), two_at_three, () => {
+    program = miss_at(1500ms, carry_on)
     write_file("me.txt", "6 | One | Uno\n2 | Six | Seis\n5 | Two | Dos")
     program.type_text("qq")
     expect program.wait_for_exit(1s) == 0
@@ -1103,14 +1007,14 @@ test "what the tutor changes during the ride is kept, unless the phrase was aske
 }
 
 test "a second Space at the start is no miss, but one after the first second is" with scenarios {
-  with_progress(1, "5 | One | Uno\n", () => {
+  with_progress(numbers(1), one_at_five, () => {
     (time, misses, level) = each((500ms, 0, 6), (1500ms, 1, 1))
     program = ride_for(time, "{carry_on} --minutes 2")
     program.type_text(" ")
     expect becomes_true(2s, () => screen(program).contains("MISSED")) == (misses == 1)
     if misses == 1 { program.type_text("q") }
     expect program.wait_for_exit(8s) == 0
-    expect report_in("drill-reports.txt").contains("1 asked, {misses} marked as missed")
+    expect undated_report().contains("1 asked, {misses} marked as missed")
     expect read_file("me.txt") == "{level} | One | Uno\n"
   })
 }
@@ -1125,9 +1029,9 @@ fn wait_until_left(program: HostProcess, left: Str) {
 }
 
 test "a length that's chosen on the first screen is as good as --minutes" with scenarios {
-  with_progress(3, none, () => {
-    expected = prompts_of(ride_for(0s, "numbers.txt --minutes 3 --report plain.txt"), 3)
-    program = launch("numbers.txt --minutes 2")
+  with_phrases(numbers(3), () => {
+    expected = prompts_of(ride_for(0s, "p.txt --minutes 3 --report plain.txt"), 3)
+    program = launch("p.txt --minutes 2")
     for (key, left, planned) in [("", 2, 2), ("+", 3, 3), ("=", 4, 3), ("-", 3, 3)] {
       shown = screen_after(program, key)
       expect shown.contains(" {left}:00 left") and shown.contains("Plan: {planned} phrases")
@@ -1135,64 +1039,64 @@ test "a length that's chosen on the first screen is as good as --minutes" with s
 
     program.type_text(" ")
     expect prompts_of(program, 3) == expected and program.exit_code() == 0
-    expect report_in("drill-reports.txt") == report_in("plain.txt")
-    expect report_in("drill-reports.txt").starts_with("Time:     2:51 of 3:00\n")
-    expect screen(launch("numbers.txt --minutes 2")).contains(" 2:00 left")
+    expect undated_report() == undated_report("plain.txt")
+    expect undated_report().starts_with("Time:     2:51 of 3:00\n")
+    expect screen(launch("p.txt --minutes 2")).contains(" 2:00 left")
   })
 }
 
 test "a minute more in a rest lets another phrase in at once" with scenarios {
-  with_progress(3, none, () => {
-    program = ride_for(0s, "numbers.txt --minutes 2")
+  with_phrases(numbers(3), () => {
+    program = ride_for(0s, "p.txt --minutes 2")
     wait_until_left(program, "1:42")
     expect screen(program).contains("KEEP PEDALING") and screen_after(program, "+").contains("Tres")
     expect prompts_of(program, 3) == [
       "Three 0:18 new", "One 0:26 7s", "Two 0:38 7s", "Three 0:50 7s", "One 1:08 6s", "Two 1:20 6s",
       "Three 1:32 6s", "One 2:19 5s", "Two 2:31 5s", "Three 2:43 5s",
     ]
-    expect report_in("drill-reports.txt")
+    expect undated_report()
       .starts_with("Time:     2:53 of 3:00\nPhrases:  3 of 3 introduced\nRepeats:  9 asked")
   })
 }
 
 test "a minute less drops the repeat that no longer fits" with scenarios {
-  with_progress(1, none, () => {
-    program = ride_for(0s, "numbers.txt --minutes 5")
+  with_phrases(numbers(1), () => {
+    program = ride_for(0s, "p.txt --minutes 5")
     wait_until_left(program, "3:20")
     expect screen_after(program, "-").contains(" 2:20 left")
     expect prompts_of(program, 4) == ["One 2:16 5s"]
-    expect report_in("drill-reports.txt").starts_with("Time:     2:26 of 4:00\n")
+    expect undated_report().starts_with("Time:     2:26 of 4:00\n")
   })
 }
 
 test "a minute more keeps a pause, a miss and the prompt's time" with scenarios {
-  with_progress(1, none, () => {
-    program = ride_for(0s, "numbers.txt --minutes 2")
+  with_phrases(numbers(1), () => {
+    program = ride_for(0s, "p.txt --minutes 2")
     wait_until_left(program, "1:34")
     shown = screen_after(program, " p+")
     for words in ["PAUSED", "MISSED", " 2:34 left"] { expect shown.contains(words) }
     program.type_text("p")
     expect prompts_of(program, 3) == ["One 0:26 4s", "One 0:50 7s", "One 1:32 6s", "One 2:43 5s"]
-    text = report_in("drill-reports.txt")
+    text = undated_report()
     expect text.starts_with("Time:     2:53 of 3:00\n")
     expect text.contains("✗ ✓ ✓ ✓   missed 1 of 4, now 4s to answer")
   })
 }
 
 test "a minute less that leaves nothing to do ends the session as usual" with scenarios {
-  with_progress(1, "5 | One | Uno\n", () => {
+  with_progress(numbers(1), one_at_five, () => {
     program = ride_for(0s, "{carry_on} --minutes 9")
     wait_until_left(program, "8:40")
     program.type_text("-")
     expect program.wait_for_exit(100ms) == 0 and read_file("me.txt") == "6 | One | Uno\n"
-    expect report_in("drill-reports.txt").starts_with("Time:     0:20 of 8:00\n")
+    expect undated_report().starts_with("Time:     0:20 of 8:00\n")
   })
 }
 
 test "the length stays between 2 and 1440 minutes" with scenarios {
-  with_progress(1, none, () => {
+  with_phrases(numbers(1), () => {
     (minutes, key, refusal) = each((2, "-", "Can't shorten"), (1440, "+", "Can't lengthen"))
-    program = launch("numbers.txt --minutes {minutes}")
+    program = launch("p.txt --minutes {minutes}")
     before = screen(program)
     shown = screen_after(program, key)
     expect shown.contains(refusal) and shown.contains(" {minutes}:00 left")
@@ -1202,19 +1106,19 @@ test "the length stays between 2 and 1440 minutes" with scenarios {
 }
 
 test "the length can't change once the last prompt has been asked for" with scenarios {
-  with_progress(1, none, () => {
-    program = ride_for(1s, "numbers.txt --minutes 5")
+  with_phrases(numbers(1), () => {
+    program = ride_for(1s, "p.txt --minutes 5")
     program.type_text("q+")
     expect program.wait_for_exit(8s) == 0
-    expect report_in("drill-reports.txt").starts_with("Time:     0:08 of 5:00\n")
+    expect undated_report().starts_with("Time:     0:08 of 5:00\n")
   })
 }
 
 // Three is introduced from 0:50 to 0:58, so its second repeat can't be over by 2:00. A rest
 // follows.
 test "a minute less is refused if it would cost a phrase its first repeats" with scenarios {
-  with_progress(3, none, () => {
-    program = ride_for(0s, "numbers.txt --minutes 2")
+  with_phrases(numbers(3), () => {
+    program = ride_for(0s, "p.txt --minutes 2")
     wait_until_left(program, "1:10")
     expect screen_after(program, "+").contains("Tres")
     left = each("2:10", "2:00")
@@ -1222,25 +1126,25 @@ test "a minute less is refused if it would cost a phrase its first repeats" with
     shown = screen_after(program, "-")
     expect shown.contains("Can't shorten") and shown.contains(" {left} left")
     expect program.wait_for_exit(3m) == 0
-    expect report_in("drill-reports.txt").contains("  Tres  (Three)\n      ✓ ✓ ")
+    expect undated_report().contains("  Tres  (Three)\n      ✓ ✓ ")
   })
 }
 
 // Nothing is owed, and One's third repeat runs from 1:53 to 2:03.
 test "a minute less is refused if it would cut the prompt off" with scenarios {
-  with_progress(1, "1 | One | Uno\n", () => {
+  with_progress(numbers(1), "1 | One | Uno\n", () => {
     program = ride_for(0s, "{carry_on} --minutes 3")
     wait_until_left(program, "1:05")
     shown = screen_after(program, "-")
     for words in ["Can't shorten", " 1:05 left", "CALL IT"] { expect shown.contains(words) }
     expect program.wait_for_exit(10s) == 0
-    expect report_in("drill-reports.txt").starts_with("Time:     2:03 of 3:00\n")
+    expect undated_report().starts_with("Time:     2:03 of 3:00\n")
   })
 }
 
 // There's a rest from 1:41 to 1:48, since Five's repeat would take the room that Six is owed.
 test "Space marks a repeat that a + has started just if it has been on the screen" with scenarios {
-  with_progress(6, numbers[..5].map(phrase => "1 | {phrase}\n").join(""), () => {
+  with_progress(numbers(6), number_lines[..5].map(phrase => "1 | {phrase}\n").join(""), () => {
     program = ride_for(0s, "{carry_on} --minutes 2")
     wait_until_left(program, "0:17")
     (first, second) = each(("+ ", ""), ("p+ ", ""), ("+", " "), ("p+", " "))
@@ -1249,17 +1153,14 @@ test "Space marks a repeat that a + has started just if it has been on the scree
   })
 }
 
-const one_at_five = "5 | One | Uno\n"
-
 fn expect_miss_saved() {
-  expect report_in("drill-reports.txt")
-    .contains("Still being missed\n  Uno  (One)\n      ✗   missed 1 of 1")
+  expect undated_report().contains("Still being missed\n  Uno  (One)\n      ✗   missed 1 of 1")
   expect read_file("me.txt") == "1 | One | Uno\n"
 }
 
 test "Ctrl-Z on a frozen terminal doesn't keep a shutdown from saving the ride" with scenarios {
-  with_progress(1, one_at_five, () => {
-    program = miss_first()
+  with_progress(numbers(1), one_at_five, () => {
+    program = miss_at(1500ms, carry_on)
     expect screen_after(program, "p").contains("PAUSED")
     Freezer.freeze()
     program.type_text("\x1a")
@@ -1284,8 +1185,8 @@ table Shutdown | signals: List<unix.SignalKind> {
 }
 
 fn expect_ride_survives(room: Size, events: [Event], shutdown: Shutdown) {
-  with_progress(1, one_at_five, () => {
-    program = miss_first()
+  with_progress(numbers(1), one_at_five, () => {
+    program = miss_at(1500ms, carry_on)
     expect screen_after(program, "p").contains("PAUSED")
     Freezer.freeze_after(room)
     for event in events {
@@ -1327,19 +1228,17 @@ test "a shutdown saves the ride, wherever in its output the terminal stopped" wi
 }
 
 test "no kind of line ending joins a phrase to a comment" with scenarios {
-  with_files(() => {
-    end = each(LineEnding.all).text
-    write_file("pasted.txt", "# Defending{end}Man on | ¡Cuidado!{end}# Attacking\nTurn | ¡Gira!\n")
-    program = launch("pasted.txt")
+  end = each(LineEnding.all).text
+  with_phrases("# Defending{end}Man on | ¡Cuidado!{end}# Attacking\nTurn | ¡Gira!\n", () => {
+    program = launch("p.txt")
     expect screen(program).contains("0 of 2 phrases")
     expect screen_after(program, " ").lines().any(line => line.trim() == "¡Cuidado!")
   })
 }
 
 test "a bad line's number counts every kind of ending" with scenarios {
-  with_files(() => {
-    write_file("numbers.txt", "One | Uno\r\nTwo | Dos\u{2028}Three\n")
-    expect refusal_of("numbers.txt").contains("line 3: expected a situation, a | and a call")
+  with_phrases("One | Uno\r\nTwo | Dos\u{2028}Three\n", () => {
+    expect refusal_of("p.txt").contains("line 3: expected a situation, a | and a call")
   })
 }
 
@@ -1354,7 +1253,7 @@ fn ride_one_prompt(counted: Str) {
 }
 
 test "a progress file with other line endings is read, and is saved with LF" with scenarios {
-  with_progress(2, "5 | One | Uno\r3 | Two | Dos\r", () => {
+  with_progress(numbers(2), "5 | One | Uno\r3 | Two | Dos\r", () => {
     ride_one_prompt("2 carried, 0 new")
     expect read_file("me.txt") == "5 | One | Uno\n4 | Two | Dos\n"
   })
@@ -1365,27 +1264,25 @@ const combining = "Behind you | ¡Atra\u{301}s!\n"
 
 test "a phrase keeps its level however its accent is encoded" with scenarios {
   (listed, saved) = each((combining, one_character), (one_character, combining))
-  with_progress(0, "5 | {saved}", () => {
-    write_file("numbers.txt", listed)
+  with_progress(listed, "5 | {saved}", () => {
     ride_one_prompt("1 carried, 0 new")
     expect read_file("me.txt") == "6 | {one_character}"
   })
 }
 
 test "a capital, a missing accent or a full-width letter makes a new phrase" with scenarios {
-  with_progress(0, "5 | {one_character}", () => {
-    write_file("numbers.txt", "Behind you | {each("¡Atras!", "¡atrás!", "¡Ａtrás!")}")
+  call = each("¡Atras!", "¡atrás!", "¡Ａtrás!")
+  with_progress("Behind you | {call}", "5 | {one_character}", () => {
     expect screen(launch(carry_on)).contains("0 carried, 1 new")
   })
 }
 
 test "a file with both forms of an accent lists that phrase twice" with scenarios {
-  with_progress(0, none, () => {
-    write_file("numbers.txt", one_character + combining)
-    expect refusal_of(carry_on).ends_with("\"numbers.txt\": line 2: this phrase is listed twice\n")
-    expect screen(launch("numbers.txt")).contains("0 of 2 phrases")
+  with_phrases(one_character + combining, () => {
+    expect refusal_of(carry_on).ends_with("\"p.txt\": line 2: this phrase is listed twice\n")
+    expect screen(launch("p.txt")).contains("0 of 2 phrases")
 
-    write_file("numbers.txt", one_character)
+    write_file("p.txt", one_character)
     write_file("me.txt", "5 | {one_character}2 | {combining}")
     expect refusal_of(carry_on) == "{unusable}\"me.txt\": line 2: this phrase is listed twice\n"
   })
@@ -1394,9 +1291,8 @@ test "a file with both forms of an accent lists that phrase twice" with scenario
 const spanish: [u8] = embed "../phrases/spanish.txt"
 
 test "in a narrow window, the prompt stays whole after q or p" with scenarios {
-  with_files(() => {
-    write_file("spanish.txt", spanish)
-    program = launch("spanish.txt")
+  with_phrases(spanish, () => {
+    program = launch("p.txt")
     (columns, rows) = each((36, 6), (37, 6), (19, 8))
     program.resize(columns, rows)
     program.type_text(" ")
@@ -1412,7 +1308,7 @@ test "in a narrow window, the prompt stays whole after q or p" with scenarios {
 
     if key == "p" { return }
     expect program.wait_for_exit(2s) == 0
-    text = report_in("drill-reports.txt")
+    text = undated_report()
     expect text.starts_with("Time:     0:08 of 20:00\n")
     expect text.contains("Introduced, but not asked\n  ¡Cuidado, atrás!  ({situation})\n")
   })
@@ -1424,7 +1320,7 @@ fn set_clock(utc: Str) {
 }
 
 test "the report is dated when the ride started, and not at launch" with scenarios {
-  with_progress(1, one_at_five, () => {
+  with_progress(numbers(1), one_at_five, () => {
     set_clock("2027-01-07T23:58:00Z")
     program = launch(carry_on)
     _ = tasks.sleep(5m + 50s)
@@ -1434,8 +1330,7 @@ test "the report is dated when the ride started, and not at launch" with scenari
     _ = tasks.sleep(6m + 8s)
     program.type_text("pq")
     expect program.wait_for_exit(10s) == 0
-    expect read_file("drill-reports.txt") is some(saved)
-      and saved.starts_with("Phrase drill, 2027-01-08 00:03 UTC\n")
+    expect saved_reports().starts_with("Phrase drill, 2027-01-08 00:03 UTC\n")
   })
 }
 
@@ -1464,7 +1359,7 @@ test "the report has the date of the Space that started the ride, whatever came 
   after: Presses,
   way: EarlyWayOut,
 ) with scenarios {
-  with_progress(1, one_at_five, () => {
+  with_progress(numbers(1), one_at_five, () => {
     program = launch(carry_on)
     press_over_time(program, before.filter(((_, key)) => key is not :space))
     scenarios.move_clock(1m * wait)
@@ -1474,7 +1369,6 @@ test "the report has the date of the Space that started the ride, whatever came 
     press_over_time(program, after)
     leave_by(way, program)
     expect program.wait_for_exit(1s) == way.exit_code
-    expect read_file("drill-reports.txt") is some(saved)
-      and saved.starts_with("Phrase drill, {started[..16].replace("T", " ")} UTC\n")
+    expect saved_reports().starts_with("Phrase drill, {started[..16].replace("T", " ")} UTC\n")
   })
 }
