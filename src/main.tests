@@ -1,4 +1,5 @@
-// These tests run the real main on a simulated machine, where waiting takes no time.
+// A plain ride of the whole program. whole_program/ has a file for each other subject, and
+// whole_program/support/ has the helpers that they share.
 import file_details
 import system { FakeDisk }
 import tasks
@@ -7,8 +8,12 @@ import unix
 import server/scenarios {
   CommandResult, HostProcess, becomes_true, read_file, run_command, start_command, write_file,
 }
-import ./clock_text
-import ./helpers { LineEnding }
+import /src/clock_text
+import ./whole_program/support/freezer { Freezer, Intake }
+import ./whole_program/support/machine {
+  carry_on, disk_listing, launch, miss_at, ride_for, saved_reports, undated_report, with_phrases,
+  with_progress,
+}
 import ./whole_program/support/monitor { Monitor, screen, screen_after }
 import ./whole_program/support/player { Note, Player }
 import ./whole_program/support/samples {
@@ -16,11 +21,6 @@ import ./whole_program/support/samples {
 }
 import ./whole_program/support/way_out {
   EarlyWayOut, WayOut, act_from_outside, early_ways_out, leave_by,
-}
-import ./whole_program/support/freezer { Freezer, Intake }
-import ./whole_program/support/machine {
-  carry_on, disk_listing, launch, miss_at, refusal_of, ride_for, saved_reports, undated_report,
-  with_phrases, with_progress,
 }
 
 with Freezer = Intake {}
@@ -30,52 +30,6 @@ test "quitting before the start leaves no report" with scenarios {
     program = launch("p.txt")
     program.type_text("q")
     expect program.wait_for_exit(1s) == 0 and read_file("drill-reports.txt") is none
-  })
-}
-
-test "a file that can't be used is explained" with scenarios {
-  with_phrases("a | b\nc\n", () => {
-    expect run_command("p.txt") == CommandResult {
-      exit_code: 2,
-      stderr: "drill: can't read the phrases: line 2: expected a situation, a | and a call\n",
-    }
-
-    expect run_command("gone.txt") == CommandResult {
-      exit_code: 2,
-      stderr: "drill: can't read the phrases: \"gone.txt\": no such file or folder\n",
-    }
-  })
-}
-
-test "a phrase that begins with a shirt number is drilled and reported" with scenarios {
-  with_phrases("#9 is unmarked | ¡Al nueve!\nMan on | ¡Cuidado!\n", () => {
-    program = launch("p.txt")
-    expect screen(program).contains("0 of 2 phrases")
-    program.type_text(" ")
-    _ = tasks.sleep(1s)
-    expect screen(program).contains("#9 is unmarked") and screen(program).contains("¡Al nueve!")
-
-    program.type_text("q")
-    expect program.wait_for_exit(8s) == 0
-    saved = saved_reports()
-    expect saved.contains("Introduced, but not asked\n  ¡Al nueve!  (#9 is unmarked)\n")
-    expect saved.contains("Not reached\n  ¡Cuidado!  (Man on)\n")
-  })
-}
-
-test "any other line that begins with # is a comment" with scenarios {
-  comments = "#\n#Defending\n#Man on | ¡Cuidado!\n# 9 is free | ¡Libre!\n##9 is free | ¡Libre!\n"
-  with_phrases("{comments}  #10 wants it | ¡Al diez!\n", () => {
-    program = launch("p.txt")
-    expect screen(program).contains("0 of 1 phrase ")
-    program.type_text(" ")
-    expect becomes_true(1s, () => screen(program).contains("#10 wants it"))
-  })
-}
-
-test "a shirt number with no call is a bad line" with scenarios {
-  with_phrases("Man on | ¡Cuidado!\n#10 wants it\n", () => {
-    expect refusal_of("p.txt").contains("line 2: expected a situation, a | and a call")
   })
 }
 
@@ -156,107 +110,6 @@ test "two sessions that end together both add to the earlier reports" with scena
   })
 }
 
-test "a report file that can't be written is refused before the first screen" with scenarios {
-  with_phrases(calls, () => {
-    (option, message) = each(
-      ("--report no/dir/r.txt", "\"no/dir/r.txt\": no such file or folder"),
-      ("--report .", "\".\": it's a folder"),
-      ("", "\"drill-reports.txt\": it's a folder"),
-    )
-
-    io.make_folders("drill-reports.txt")
-    expect refusal_of("p.txt {option}") == "drill: can't use the report's file: {message}\n"
-  })
-}
-
-// What's at the report's name.
-type Occupant =
-  | nothing
-  | report
-  | locked_report
-  | read_only_report
-  | write_only_report
-  | write_only_empty
-  | link_to_report
-  | link_to_nothing
-  | link_into_missing_folder
-  | folder
-  | pipe
-
-table Permission | mode: Int {
-  all_rights     | 0o700
-  no_listing     | 0o300
-  no_new_names   | 0o500
-}
-
-// Why the file has to be refused, or none if it can take a report.
-fn refusal(occupant: Occupant, folder: Permission) -> Str? {
-  match occupant {
-    :report | :locked_report | :link_to_report | :link_to_nothing => none
-    :nothing => if folder is :no_new_names { "access is denied" } else { none }
-    :read_only_report | :write_only_report | :write_only_empty => "access is denied"
-    :link_into_missing_folder => "a link that this program can't follow"
-    :folder => "it's a folder"
-    :pipe => "it's a pipe"
-  }
-}
-
-fn set_up(occupant: Occupant, path: Path) {
-  io.make_folders("/here/tutor")
-  io.save("/here/tutor/kept.txt", "Last week\n")
-  match occupant {
-    :nothing => {}
-    :report | :locked_report | :read_only_report | :write_only_report =>
-      io.save(path, "Last week\n")
-    :write_only_empty => io.save(path, "")
-    :link_to_report => file_details.make_symlink("/here/tutor/kept.txt", path)
-    :link_to_nothing => file_details.make_symlink("/here/tutor/new.txt", path)
-    :link_into_missing_folder => file_details.make_symlink("/here/gone/new.txt", path)
-    :folder => io.make_folders(path)
-    :pipe => file_details.make_pipe(path, 0o600)
-  }
-
-  if occupant is :read_only_report { file_details.chmod(path, 0o400) }
-  if occupant is :write_only_report | :write_only_empty { file_details.chmod(path, 0o200) }
-}
-
-test "a ride starts just if its report can be saved, and the check changes nothing" with scenarios {
-  with_phrases(calls, () => {
-    (occupant, permission, is_default) =
-      (each(Occupant.all), each(Permission.all), each(false, true))
-    folder: Path = if is_default { "/here" } else { "/here/out" }
-    path: Path = "{folder}/drill-reports.txt"
-    io.make_folders("out")
-    set_up(occupant, path)
-    lock = if occupant is :locked_report { some(io.lock(path)) } else { none }
-    before = disk_listing()
-
-    file_details.chmod(folder, permission.mode)
-    option = if is_default { "" } else { "--report out/drill-reports.txt" }
-    program = start_command("p.txt {option}", has_terminal: true)
-    _ = tasks.sleep(100ms)
-    file_details.chmod(folder, Permission.all_rights.mode)
-    expect disk_listing() == before
-
-    file_details.chmod(folder, permission.mode)
-    if refusal(occupant, permission) is some(reason) {
-      expect program.exit_code() == 2 and program.stdout().is_empty()
-      expect program.stderr().contains("drill-reports.txt") and program.stderr().contains(reason)
-      expect io.append_lines(path, "It really can't be saved\n") fails io.Error { .. }
-      return
-    }
-
-    expect screen(program).contains("READY")
-    _ = take lock
-    program.type_text(" ")
-    _ = tasks.sleep(9s)
-    program.type_text("qq")
-    expect program.wait_for_exit(1s) == 0
-    earlier = if occupant is :nothing | :link_to_nothing { "" } else { "Last week\n" }
-    expect io.read_text(path).starts_with("{earlier}Phrase drill, ")
-  })
-}
-
 // A file on a network share can be locked in this way.
 test "a report file that's too busy to open is accepted"
     with Fs, Disk, FileInfo, FileControl = FakeDisk.new() {
@@ -264,38 +117,6 @@ test "a report file that's too busy to open is accepted"
   Disk.open.answer_next(:failed(:busy))
   check_writable("r.txt")
   expect Disk.open called
-}
-
-test "sessions that start as another saves the first report don't lose it" with scenarios {
-  with_phrases(calls, () => {
-    names = io.list_names(".")
-    ending = miss_at(25s, "p.txt")
-    ending.type_text("qq")
-    _ = tasks.sleep(1ms * each(0..12))
-    starting = List.filled_by(2, _ => start_command("p.txt", has_terminal: true))
-    expect ending.wait_for_exit(1s) == 0
-    for program in starting {
-      expect becomes_true(1s, () => screen(program).contains("READY"))
-      program.type_text("q")
-      expect program.wait_for_exit(1s) == 0
-    }
-
-    expect saved_reports().count(first_miss) == 1
-    expect io.list_names(".") == (names + ["drill-reports.txt"]).sorted()
-  })
-}
-
-test "quitting before the start leaves the report's folder as it was" with scenarios {
-  with_phrases(calls, () => {
-    io.make_folders("out")
-    earlier: Text? = each(none, some(""), some("Last week\n"), some("No last newline"))
-    if earlier is some(text) { write_file("out/r.txt", text) }
-    before = io.list("out")
-    program = launch("p.txt --report out/r.txt")
-    program.type_text("q")
-    expect program.wait_for_exit(1s) == 0
-    expect io.list("out") == before and read_file("out/r.txt") == earlier
-  })
 }
 
 test "the report is printed if its folder is removed once the first screen is up" with scenarios {
@@ -344,15 +165,6 @@ test "a report that can't be printed is still saved" with scenarios {
     // The simulation closes the output as a pipe, hence this code. A real terminal hangs up.
     expect program.wait_for_exit(1s) == 141 and program.stderr().contains("can't print the report")
     expect saved_reports().contains(first_miss)
-  })
-}
-
-test "the report is never added to the phrases" with scenarios {
-  with_phrases(calls, () => {
-    expect run_command("p.txt --report ./p.txt") == CommandResult {
-      exit_code: 2,
-      stderr: "drill: the report can't go in the file of phrases\n",
-    }
   })
 }
 
@@ -619,75 +431,6 @@ test "the first screen counts carried phrases, and the timeline has them as repe
     program.type_text(" ")
     _ = tasks.sleep(1s)
     expect screen(program).contains("CALL IT") and not screen(program).contains("carried")
-  })
-}
-
-const unusable = "drill: can't use the progress file: "
-
-test "a bad progress file is refused by its line" with scenarios {
-  (saved, reason) = each(
-    ("3 | One | Uno\n7 | Two | Dos\n", "line 2: expected a level from 1 to 6 before the first |"),
-    ("One | Uno\n", "line 1: expected a level from 1 to 6 before the first |"),
-    ("3 | One | Uno\n\n4 | One | Uno\n", "line 3: this phrase is listed twice"),
-  )
-
-  with_progress(numbers(2), saved, () => {
-    expect refusal_of(carry_on) == "{unusable}\"me.txt\": {reason}\n"
-    expect read_file("me.txt") == saved
-  })
-}
-
-test "a phrase that's listed twice is refused only if progress is kept" with scenarios {
-  with_phrases("One | Uno\nTwo | Dos\nOne|Uno\n", () => {
-    expect refusal_of(carry_on).ends_with(": \"p.txt\": line 3: this phrase is listed twice\n")
-    expect screen(launch("p.txt")).contains("0 of 3 phrases")
-  })
-}
-
-test "a progress file that can't be read or saved is refused" with scenarios {
-  with_phrases(numbers(1), () => {
-    (name, reason) = each(
-      ("no/dir/me.txt", "no such file or folder"),
-      ("folder", "it's a folder"),
-      ("pipe", "it's a pipe"),
-      ("latin1.txt", "UTF-8"),
-      ("read_only.txt", "access is denied"),
-      ("write_only.txt", "access is denied"),
-      ("closed/old.txt", "access is denied"),
-      ("closed/new.txt", "access is denied"),
-    )
-
-    io.make_folders("folder")
-    io.make_folders("closed")
-    file_details.make_pipe("pipe", 0o600)
-    io.save("latin1.txt", concat(["3 | Three | Tr", [0xe9], "s\n"]))
-    for path in ["read_only.txt", "write_only.txt", "closed/old.txt"] { write_file(path, "") }
-    file_details.chmod("read_only.txt", 0o400)
-    file_details.chmod("write_only.txt", 0o200)
-    file_details.chmod("closed", 0o500)
-    said = refusal_of("p.txt --progress {name}")
-    expect said.contains("{unusable}\"{name}") and said.contains(reason)
-  })
-}
-
-test "a progress file that's also another of the files is refused, by any name" with scenarios {
-  with_phrases(numbers(1), () => {
-    (name, option, other) = each(
-      ("./p.txt", "", "file of phrases"),
-      ("hard_link", "", "file of phrases"),
-      ("./drill-reports.txt", "", "report's file"),
-      ("out/r.txt", "--report out_link/r.txt", "report's file"),
-      ("out/r.txt", "--report link", "report's file"),
-      ("link", "--report out/../out/r.txt", "report's file"),
-    )
-
-    io.make_folders("out")
-    if each(false, true) { write_file("out/r.txt", "") }
-    file_details.make_hard_link("p.txt", "hard_link")
-    file_details.make_symlink("/here/out", "out_link")
-    file_details.make_symlink("/here/out/r.txt", "link")
-    expect refusal_of("p.txt --progress {name} {option}")
-      == "{unusable}\"{name}\": it's also the {other}\n"
   })
 }
 
@@ -1225,67 +968,6 @@ test "a shutdown saves the ride, whatever has happened since the terminal froze"
 test "a shutdown saves the ride, wherever in its output the terminal stopped" with scenarios {
   events: List<Event> = each([], [:ctrl_z], [:ctrl_l], [:continued])
   expect_ride_survives(each(0, 4, 12, 60), events, each(Shutdown.terminated, Shutdown.by_systemd))
-}
-
-test "no kind of line ending joins a phrase to a comment" with scenarios {
-  end = each(LineEnding.all).text
-  with_phrases("# Defending{end}Man on | ¡Cuidado!{end}# Attacking\nTurn | ¡Gira!\n", () => {
-    program = launch("p.txt")
-    expect screen(program).contains("0 of 2 phrases")
-    expect screen_after(program, " ").lines().any(line => line.trim() == "¡Cuidado!")
-  })
-}
-
-test "a bad line's number counts every kind of ending" with scenarios {
-  with_phrases("One | Uno\r\nTwo | Dos\u{2028}Three\n", () => {
-    expect refusal_of("p.txt").contains("line 3: expected a situation, a | and a call")
-  })
-}
-
-// Checks the first screen's count, and then rides until the first prompt is over.
-fn ride_one_prompt(counted: Str) {
-  program = launch(carry_on)
-  expect screen(program).contains(counted)
-  program.type_text(" ")
-  _ = tasks.sleep(2s)
-  program.type_text("q")
-  expect program.wait_for_exit(10s) == 0
-}
-
-test "a progress file with other line endings is read, and is saved with LF" with scenarios {
-  with_progress(numbers(2), "5 | One | Uno\r3 | Two | Dos\r", () => {
-    ride_one_prompt("2 carried, 0 new")
-    expect read_file("me.txt") == "5 | One | Uno\n4 | Two | Dos\n"
-  })
-}
-
-const one_character = "Behind you | ¡Atr\u{e1}s!\n"
-const combining = "Behind you | ¡Atra\u{301}s!\n"
-
-test "a phrase keeps its level however its accent is encoded" with scenarios {
-  (listed, saved) = each((combining, one_character), (one_character, combining))
-  with_progress(listed, "5 | {saved}", () => {
-    ride_one_prompt("1 carried, 0 new")
-    expect read_file("me.txt") == "6 | {one_character}"
-  })
-}
-
-test "a capital, a missing accent or a full-width letter makes a new phrase" with scenarios {
-  call = each("¡Atras!", "¡atrás!", "¡Ａtrás!")
-  with_progress("Behind you | {call}", "5 | {one_character}", () => {
-    expect screen(launch(carry_on)).contains("0 carried, 1 new")
-  })
-}
-
-test "a file with both forms of an accent lists that phrase twice" with scenarios {
-  with_phrases(one_character + combining, () => {
-    expect refusal_of(carry_on).ends_with("\"p.txt\": line 2: this phrase is listed twice\n")
-    expect screen(launch("p.txt")).contains("0 of 2 phrases")
-
-    write_file("p.txt", one_character)
-    write_file("me.txt", "5 | {one_character}2 | {combining}")
-    expect refusal_of(carry_on) == "{unusable}\"me.txt\": line 2: this phrase is listed twice\n"
-  })
 }
 
 const spanish: [u8] = embed "../phrases/spanish.txt"
