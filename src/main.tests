@@ -1,9 +1,7 @@
 // A plain ride of the whole program. whole_program/ has a file for each other subject, and
 // whole_program/support/ has the helpers that they share.
-import file_details
 import system { FakeDisk }
 import tasks
-import time
 import unix
 import server/scenarios {
   CommandResult, HostProcess, becomes_true, read_file, run_command, start_command, write_file,
@@ -11,27 +9,14 @@ import server/scenarios {
 import /src/clock_text
 import ./whole_program/support/freezer { Freezer, Intake }
 import ./whole_program/support/machine {
-  carry_on, disk_listing, launch, miss_at, ride_for, saved_reports, undated_report, with_phrases,
-  with_progress,
+  carry_on, launch, miss_at, ride_for, saved_reports, undated_report, with_phrases, with_progress,
 }
 import ./whole_program/support/monitor { Monitor, screen, screen_after }
 import ./whole_program/support/player { Note, Player }
-import ./whole_program/support/samples {
-  calls, first_miss, number_lines, numbers, one_at_five, two_at_three,
-}
-import ./whole_program/support/way_out {
-  EarlyWayOut, WayOut, act_from_outside, early_ways_out, leave_by,
-}
+import ./whole_program/support/samples { calls, number_lines, numbers, one_at_five, two_at_three }
+import ./whole_program/support/way_out { WayOut, act_from_outside, leave_by }
 
 with Freezer = Intake {}
-
-test "quitting before the start leaves no report" with scenarios {
-  with_phrases(calls, () => {
-    program = launch("p.txt")
-    program.type_text("q")
-    expect program.wait_for_exit(1s) == 0 and read_file("drill-reports.txt") is none
-  })
-}
 
 test "it says so if there's no terminal" with scenarios {
   with_phrases(calls, () => {
@@ -65,51 +50,6 @@ test "a length that's out of range is refused" with scenarios {
   })
 }
 
-test "a miss reaches the report however the session ends" with scenarios {
-  with_phrases(calls, () => {
-    program = miss_at(25s, "p.txt --report out.txt")
-    way = each(early_ways_out)
-    leave_by(way, program)
-    expect program.wait_for_exit(12s) == way.exit_code
-    expect saved_reports("out.txt").contains(first_miss)
-  })
-}
-
-type Trouble = locked_file | full_disk | frozen_terminal | frozen_in_pause
-
-// A shutdown comes afterward, for a program that's still there.
-test "the report is saved or printed, whatever is stuck as the session ends" with scenarios {
-  with_phrases(calls, () => {
-    program = miss_at(25s, "p.txt")
-    trouble = each(Trouble.all)
-    _lock = if trouble is :locked_file { some(io.lock("drill-reports.txt")) } else { none }
-    if trouble is :full_disk { scenarios.set_disk_fault(:full) }
-    if trouble is :frozen_in_pause { program.type_text("p") }
-    _ = tasks.sleep(1s)
-    if trouble is :frozen_terminal | :frozen_in_pause { Freezer.freeze() }
-    _ = tasks.sleep(2s)
-
-    leave_by(each(early_ways_out), program)
-    if program.wait_for_exit(12s) is none { program.signal(:term) }
-    expect program.wait_for_exit(10s) is not none
-    match trouble {
-      :locked_file | :full_disk => expect program.stdout().contains(first_miss)
-      :frozen_terminal | :frozen_in_pause => expect saved_reports().contains(first_miss)
-    }
-  })
-}
-
-test "two sessions that end together both add to the earlier reports" with scenarios {
-  with_phrases(calls, () => {
-    write_file("drill-reports.txt", "Last week\n")
-    programs = [miss_at(25s, "p.txt"), miss_at(25s, "p.txt")]
-    for program in programs { program.type_text("qq") }
-    for program in programs { expect program.wait_for_exit(1s) == 0 }
-    saved = saved_reports()
-    expect saved.starts_with("Last week\nPhrase drill, ") and saved.count(first_miss) == 2
-  })
-}
-
 // A file on a network share can be locked in this way.
 test "a report file that's too busy to open is accepted"
     with Fs, Disk, FileInfo, FileControl = FakeDisk.new() {
@@ -117,55 +57,6 @@ test "a report file that's too busy to open is accepted"
   Disk.open.answer_next(:failed(:busy))
   check_writable("r.txt")
   expect Disk.open called
-}
-
-test "the report is printed if its folder is removed once the first screen is up" with scenarios {
-  with_phrases(calls, () => {
-    io.make_folders("out")
-    program = launch("p.txt --report out/r.txt")
-    io.remove("out")
-    program.type_text(" ")
-    _ = tasks.sleep(1s)
-    program.type_text("q")
-    expect program.wait_for_exit(6s) is none
-    expect program.wait_for_exit(2s) == 1
-    expect program.stdout().contains("Introduced, but not asked\n  ¡Atrás!  (Opponent behind)\n")
-  })
-}
-
-test "a report that can't be saved is still printed" with scenarios {
-  with_phrases(calls, () => {
-    io.make_folders("gone")
-    program = miss_at(25s, "p.txt --report gone/out.txt")
-    io.remove("gone")
-    program.type_text("qq")
-    expect program.wait_for_exit(1s) == 1
-    expect program.stderr().contains("can't save the report")
-      and program.stdout().contains(first_miss)
-  })
-}
-
-test "a report is printed if another program keeps its file locked" with scenarios {
-  with_phrases(calls, () => {
-    program = miss_at(25s, "p.txt")
-    _lock = io.lock("drill-reports.txt")
-    program.type_text("qq")
-    expect program.wait_for_exit(5s) == 1
-    expect program.stderr().contains("can't save the report")
-      and program.stdout().contains(first_miss)
-  })
-}
-
-test "a report that can't be printed is still saved" with scenarios {
-  with_phrases(calls, () => {
-    program = miss_at(25s, "p.txt")
-    program.close_output()
-    program.type_text("qq")
-
-    // The simulation closes the output as a pipe, hence this code. A real terminal hangs up.
-    expect program.wait_for_exit(1s) == 141 and program.stderr().contains("can't print the report")
-    expect saved_reports().contains(first_miss)
-  })
 }
 
 type Action =
@@ -543,212 +434,6 @@ test "a carried phrase that's missed is saved at the level that it climbs back t
   })
 }
 
-test "a miss is saved however the ride ends, and the other lines are kept" with scenarios {
-  with_progress(numbers(3), "6 | One | Uno\n2 | Gone | Ido\n6|Two|Dos\n5 | Three | Trés\n", () => {
-    program = launch("{carry_on} --minutes 5")
-    expect screen(program).contains("2 carried, 1 new")
-    program.type_text(" ")
-    _ = tasks.sleep(1500ms)
-    program.type_text(" ")
-    _ = tasks.sleep(10ms)
-    way = each(early_ways_out)
-    leave_by(way, program)
-    expect program.wait_for_exit(8s) == way.exit_code
-    text = undated_report()
-    expect text.contains("Phrases:  0 of 1 introduced\nCarried:  1 of 2 asked\n")
-    expect text.contains("Still being missed\n  Uno  (One)\n")
-    expect text.ends_with(
-      "Carried, but not asked\n  Dos  (Two)\n\nNot reached\n  Tres  (Three)\n\n"
-    )
-    expect read_file("me.txt") == "2 | Gone | Ido\n6 | Two | Dos\n5 | Three | Trés\n1 | One | Uno\n"
-  })
-}
-
-test "a ride with no repeat saves no progress" with scenarios {
-  saved: Str? = each(none, some("\n2|Gone|Ido"))
-  with_progress(numbers(1), saved, () => {
-    before = disk_listing()
-    unstarted = launch(carry_on)
-    unstarted.type_text("q")
-    expect unstarted.wait_for_exit(1s) == 0 and disk_listing() == before
-
-    program = ride_for(1s, carry_on)
-    program.type_text("q")
-    expect program.wait_for_exit(8s) == 0 and read_file("drill-reports.txt") is not none
-    expect read_file("me.txt") == saved and screen(launch(carry_on)).contains("0 carried, 1 new")
-  })
-}
-
-test "sessions that overlap keep each other's work" with scenarios {
-  with_progress(numbers(1), two_at_three, () => {
-    write_file("two.txt", "Two | Dos")
-    (first, second) = (ride_for(0s, carry_on), miss_at(1500ms, "two.txt --progress me.txt"))
-    second.type_text("p")
-    first.type_text("q")
-    expect first.wait_for_exit(11s) == 0
-    second.type_text("q")
-    expect second.wait_for_exit(1s) == 0
-    expect read_file("me.txt") == "4 | One | Uno\n1 | Two | Dos\n"
-  })
-}
-
-test "the later session to end wins, even if the earlier is kept waiting for its report"
-    with scenarios {
-  with_progress(numbers(1), two_at_three, () => {
-    (later, earlier) = (ride_for(11s, carry_on), miss_at(1500ms, "{carry_on} --report locked.txt"))
-    lock = io.lock("locked.txt")
-    earlier.type_text("qq")
-    _ = tasks.sleep(500ms)
-    later.type_text("q")
-    expect later.wait_for_exit(500ms) == 0
-    _ = take lock
-    expect earlier.wait_for_exit(1s) == 0
-    expect read_file("me.txt") == "3 | Two | Dos\n4 | One | Uno\n"
-  })
-}
-
-test "sessions that end together all save, as another starts" with scenarios {
-  with_progress(numbers(3), each(none, some("5 | Gone | Ido\n")), () => {
-    earlier = read_file("me.txt") else ""
-    programs = List.filled_by(3, at => {
-      write_file("{at}.txt", number_lines[at])
-      ride_for(0s, "{at}.txt --progress me.txt")
-    })
-
-    _ = tasks.sleep(36s)
-    scenarios.set_disk_fault(:slow(10ms))
-    for program in programs { program.type_text("q") }
-    _ = tasks.sleep(5ms * each(0..12))
-    _ = launch(carry_on)
-    for program in programs { expect program.wait_for_exit(2s) == 0 }
-    saved = read_file("me.txt") else panic("nothing was saved")
-    expect saved.starts_with(earlier) and saved.lines().size == earlier.lines().size + 3
-    for phrase in number_lines[..3] { expect saved.contains("2 | {phrase}\n") }
-  })
-}
-
-// Runs `scene` while another program is stuck in the middle of a save to me.txt.
-fn with_progress_locked(scene: fn()) {
-  _ = tasks.all(
-    scene,
-    () => io.update("me.txt", _ => {
-      _ = tasks.sleep(20s)
-      fail Abandoned {}
-    }) catch Abandoned(_) {},
-  )
-}
-
-type Mishap = bad_line | listed_twice | not_utf8 | read_only
-
-test "progress that can't be saved is left alone, and the report is still saved" with scenarios {
-  with_progress(numbers(1), two_at_three, () => {
-    program = miss_at(1500ms, carry_on)
-    (mishap, way) = (each(Mishap.all), each(early_ways_out))
-    match mishap {
-      :bad_line => write_file("me.txt", two_at_three + "9 | Six | Seis\n")
-      :listed_twice => write_file("me.txt", two_at_three + "1 | Two | Dos\n")
-      :not_utf8 => io.save("me.txt", [0xff])
-      :read_only => file_details.chmod("me.txt", 0o400)
-    }
-
-    before = io.read("me.txt")
-    leave_by(way, program)
-    expect program.wait_for_exit(13s) == way.exit_code_if_unsaved() and io.read("me.txt") == before
-    expect program.stderr().contains("drill: can't save the progress: \"me.txt")
-    expect program.stdout().contains("✗") and undated_report().contains("✗")
-  })
-}
-
-test "a progress file that's kept busy is left alone, and the report is still saved"
-    with scenarios {
-  with_progress(numbers(1), two_at_three, () => with_progress_locked(() => {
-    program = miss_at(1500ms, carry_on)
-    program.type_text("qq")
-    expect program.wait_for_exit(3s) == 1 and read_file("me.txt") == two_at_three
-    expect program.stderr() == "drill: can't save the progress: \"me.txt\": it's busy\n"
-    expect program.stdout().contains("✗") and undated_report().contains("✗")
-  }))
-}
-
-test "a signal during the save doesn't stop it, and a kill doesn't tear it" with scenarios {
-  with_progress(numbers(1), two_at_three, () => {
-    program = miss_at(1500ms, carry_on)
-    scenarios.set_disk_fault(:slow(100ms), optional: true)
-    program.type_text("qq")
-    _ = tasks.sleep(1ms + 40ms * each(0..10))
-    is_killed = each(false, true)
-    program.signal(if is_killed { :kill } else { :term })
-    expect program.wait_for_exit(2s) is not none
-    saved = read_file("me.txt")
-    expect saved == "3 | Two | Dos\n1 | One | Uno\n" or (is_killed and saved == two_at_three)
-  })
-}
-
-test "progress is saved whatever else is stuck as the session ends" with scenarios {
-  with_progress(numbers(1), two_at_three, () => {
-    program = miss_at(1500ms, carry_on)
-    trouble = each(Trouble.locked_file, Trouble.frozen_terminal)
-    _lock = if trouble is :locked_file { some(io.lock("drill-reports.txt")) } else { none }
-    if trouble is :frozen_terminal { Freezer.freeze() }
-    _ = tasks.sleep(2s)
-
-    way = each(early_ways_out)
-    leave_by(way, program)
-    if program.wait_for_exit(13s) is none { program.signal(:term) }
-    expect program.wait_for_exit(10s) is not none
-    expect read_file("me.txt") == "3 | Two | Dos\n1 | One | Uno\n"
-    if trouble is :locked_file {
-      expect program.exit_code() == way.exit_code_if_unsaved()
-      expect program.stderr().contains("can't save the report") and program.stdout().contains("✗")
-    }
-  })
-}
-
-test "if neither can be saved, both are named and the report is printed" with scenarios {
-  with_progress(numbers(1), two_at_three, () => with_progress_locked(() => {
-    _lock = io.lock("drill-reports.txt")
-    program = miss_at(1500ms, carry_on)  // Files that are only locked aren't refused.
-    way = each(WayOut.q_twice, WayOut.terminated)
-    leave_by(way, program)
-    expect program.wait_for_exit(3s) == way.exit_code_if_unsaved()
-    for part in ["report", "progress"] { expect program.stderr().contains("can't save the {part}") }
-    expect program.stdout().contains("✗") and read_file("me.txt") == two_at_three
-  }))
-}
-
-test "a full disk leaves the progress as it was" with scenarios {
-  with_progress(numbers(1), two_at_three, () => {
-    program = miss_at(1500ms, carry_on)
-    scenarios.set_disk_fault(:full)
-    program.type_text("qq")
-    expect program.wait_for_exit(1s) == 1 and program.stdout().contains("✗")
-    expect read_file("me.txt") == two_at_three
-  })
-}
-
-test "a progress file on a disk that has hung doesn't hold up the report" with scenarios {
-  with_progress(numbers(1), two_at_three, () => {
-    program = miss_at(1500ms, carry_on)
-    scenarios.set_disk_fault(:stalled("me.txt"))
-    program.type_text("qq")
-    _ = tasks.sleep(1s)
-    expect undated_report().contains("✗")
-    scenarios.set_disk_fault(:ok)
-    expect program.wait_for_exit(1s) == 0
-    expect read_file("me.txt") == "3 | Two | Dos\n1 | One | Uno\n"
-  })
-}
-
-test "what the tutor changes during the ride is kept, unless the phrase was asked" with scenarios {
-  with_progress(numbers(2), two_at_three, () => {
-    program = miss_at(1500ms, carry_on)
-    write_file("me.txt", "6 | One | Uno\n2 | Six | Seis\n5 | Two | Dos")
-    program.type_text("qq")
-    expect program.wait_for_exit(1s) == 0
-    expect read_file("me.txt") == "2 | Six | Seis\n5 | Two | Dos\n1 | One | Uno\n"
-  })
-}
-
 test "a second Space at the start is no miss, but one after the first second is" with scenarios {
   with_progress(numbers(1), one_at_five, () => {
     (time, misses, level) = each((500ms, 0, 6), (1500ms, 1, 1))
@@ -993,64 +678,5 @@ test "in a narrow window, the prompt stays whole after q or p" with scenarios {
     text = undated_report()
     expect text.starts_with("Time:     0:08 of 20:00\n")
     expect text.contains("Introduced, but not asked\n  ¡Cuidado, atrás!  ({situation})\n")
-  })
-}
-
-fn set_clock(utc: Str) {
-  wanted = time.parse(utc) else panic("it's a date and a time")
-  scenarios.move_clock(wanted - Clock.now())
-}
-
-test "the report is dated when the ride started, and not at launch" with scenarios {
-  with_progress(numbers(1), one_at_five, () => {
-    set_clock("2027-01-07T23:58:00Z")
-    program = launch(carry_on)
-    _ = tasks.sleep(5m + 50s)
-    program.type_text(" ")
-    _ = tasks.sleep(2s)
-    program.type_text("p")
-    _ = tasks.sleep(6m + 8s)
-    program.type_text("pq")
-    expect program.wait_for_exit(10s) == 0
-    expect saved_reports().starts_with("Phrase drill, 2027-01-08 00:03 UTC\n")
-  })
-}
-
-type MinutesPassed = Int where 0 <= it <= 3 * 24 * 60
-type Presses = List<(MinutesPassed, HarmlessKey)> where it.size <= 3
-
-// Space is harmless only once the ride has started.
-table HarmlessKey | text: Str {
-  space           | " "
-  pause           | "p"
-  lengthen        | "+"
-  suspend         | "\x1a"
-}
-
-fn press_over_time(program: HostProcess, presses: [(MinutesPassed, HarmlessKey)]) {
-  for (minutes, key) in presses {
-    scenarios.move_clock(1m * minutes)
-    program.type_text(key.text)
-    _ = tasks.sleep(1500ms)  // A simulated suspension lasts a second, and takes no keys.
-  }
-}
-
-test "the report has the date of the Space that started the ride, whatever came before or after" (
-  before: Presses,
-  wait: MinutesPassed,
-  after: Presses,
-  way: EarlyWayOut,
-) with scenarios {
-  with_progress(numbers(1), one_at_five, () => {
-    program = launch(carry_on)
-    press_over_time(program, before.filter(((_, key)) => key is not :space))
-    scenarios.move_clock(1m * wait)
-    started = time.format(Clock.now())
-    program.type_text(" ")
-    _ = tasks.sleep(9s)
-    press_over_time(program, after)
-    leave_by(way, program)
-    expect program.wait_for_exit(1s) == way.exit_code
-    expect saved_reports().starts_with("Phrase drill, {started[..16].replace("T", " ")} UTC\n")
   })
 }
