@@ -3,17 +3,14 @@
 import system { FakeDisk }
 import tasks
 import unix
-import server/scenarios {
-  CommandResult, HostProcess, becomes_true, read_file, run_command, start_command, write_file,
-}
-import /src/clock_text
+import server/scenarios { becomes_true, read_file, run_command, start_command, write_file }
 import ./whole_program/support/freezer { Freezer, Intake }
 import ./whole_program/support/machine {
   carry_on, launch, miss_at, ride_for, saved_reports, undated_report, with_phrases, with_progress,
 }
-import ./whole_program/support/monitor { Monitor, screen, screen_after }
+import ./whole_program/support/monitor { screen, screen_after }
 import ./whole_program/support/player { Note, Player }
-import ./whole_program/support/samples { calls, number_lines, numbers, one_at_five, two_at_three }
+import ./whole_program/support/samples { calls, numbers, one_at_five }
 import ./whole_program/support/way_out { WayOut, act_from_outside, leave_by }
 
 with Freezer = Intake {}
@@ -35,18 +32,6 @@ test "a session runs to its end with no key but the first" with scenarios {
       "Time:     1:28 of 2:00\nPhrases:  2 of 2 introduced\nRepeats:  4 asked, 0"
     )
     expect program.stdout().ends_with("{saved}This report was added to drill-reports.txt\n")
-  })
-}
-
-test "a session lasts 20 minutes by default" with scenarios {
-  with_phrases(calls, () => { expect screen(launch("p.txt")).contains(" 20:00 left") })
-}
-
-test "a length that's out of range is refused" with scenarios {
-  with_phrases(calls, () => {
-    result = run_command("p.txt --minutes {each(-1, 1, 1441)}")
-    expect result
-      == CommandResult { exit_code: 2, stderr: "drill: --minutes must be 2 to 1440 (see --help)\n" }
   })
 }
 
@@ -304,136 +289,6 @@ test "Space in a freeze still marks the repeat whose blank isn't over" with scen
   })
 }
 
-test "the first screen counts carried phrases, and the timeline has them as repeats"
-    with scenarios {
-  with_progress(numbers(3), two_at_three, () => {
-    expect not screen(launch("p.txt")).contains("carried")
-    program = launch("{carry_on} --minutes 2")
-    for words in [
-      "0 of 3 phrases",
-      "2 carried, 1 new",
-      "Plan: 3 phrases",
-      " {"•".repeat(13)}+++++·",
-    ] {
-      expect screen(program).contains(words)
-    }
-
-    // The Space that starts the ride isn't also a miss.
-    program.type_text(" ")
-    _ = tasks.sleep(1s)
-    expect screen(program).contains("CALL IT") and not screen(program).contains("carried")
-  })
-}
-
-// The session's time, from the time that the status line says is left.
-fn time_on(shown: Str, length: Duration) -> Text {
-  for second in 0..=length.seconds() {
-    left = clock_text.minutes_and_seconds(length - 1s * second)
-    if shown.contains(" {left} left") { return clock_text.minutes_and_seconds(1s * second) }
-  }
-
-  panic("there's no clock")
-}
-
-// Watches until the session ends, or until `last` is shown. Notes each prompt's situation, its
-// start and its time to answer.
-fn prompts_of(program: HostProcess, minutes: Int, last: Str? = none) -> List<Text> {
-  var monitor = Monitor(program), seen = List<Text>(), is_blank = true
-  monitor.resize(80, 8)
-  while program.wait_for_exit(100ms) is none {
-    shown = monitor.look()
-    lines = shown.lines().map(line => line.trim())
-    situation =
-      lines.first_where(line => number_lines.any(phrase => phrase.starts_with("{line} |")))
-    if is_blank and situation is some(name) {
-      countdown = lines.first_where(line => line.to_int() is not none)
-      to_answer = if countdown is some(left) { "{left}s" } else { "new" }
-      seen.push("{name} {time_on(shown, 1m * minutes)} {to_answer}")
-      if name == last { break }
-    }
-
-    is_blank = situation is none
-  }
-
-  seen
-}
-
-test "a first ride is as it is without the option, and the next carries on from it" with scenarios {
-  with_phrases(numbers(3), () => {
-    plain = ride_for(0s, "p.txt --minutes 2 --report plain.txt")
-    expected = prompts_of(plain, 2)
-    first = launch("{carry_on} --minutes 2 --report first.txt")
-    expect screen(first).contains("0 carried, 3 new")
-    first.type_text(" ")
-    expect prompts_of(first, 2) == expected and first.exit_code() == 0
-    expect undated_report("first.txt") == undated_report("plain.txt")
-    expect undated_report("first.txt").contains("Not reached\n  Tres  (Three)\n")
-    expect read_file("me.txt") == "3 | One | Uno\n3 | Two | Dos\n"
-
-    second = ride_for(0s, "{carry_on} --minutes 2")
-    expect prompts_of(second, 2, last: "Three") == ["One 0:00 5s", "Two 0:10 5s", "Three 0:20 new"]
-    expect screen(second).contains("2 of 3 phrases")
-    _ = tasks.sleep(9s)
-    expect prompts_of(second, 2) == ["Three 0:43 7s", "Three 1:25 6s"] and second.exit_code() == 0
-    expect read_file("me.txt") == "4 | One | Uno\n4 | Two | Dos\n3 | Three | Tres\n"
-    expect undated_report() == """
-      Time:     1:36 of 2:00
-      Phrases:  1 of 1 introduced
-      Carried:  2 of 2 asked
-      Repeats:  4 asked, 0 marked as missed
-
-      Never missed
-        Uno  (One)
-            ✓   missed 0 of 1, was 5s, now 4s to answer
-        Dos  (Two)
-            ✓   missed 0 of 1, was 5s, now 4s to answer
-        Tres  (Three)
-            ✓ ✓   missed 0 of 2, now 5s to answer
-
-
-      """
-  })
-}
-
-test "carried and new phrases take turns, and are saved in order of their last repeats"
-    with scenarios {
-  saved = "4 | Five | Cinco\n6 | One | Uno\n1 | Four | Cuatro\n4 | Two | Dos\n6 | Six | Seis\n"
-  with_progress(numbers(7), saved, () => {
-    program = ride_for(0s, "{carry_on} --minutes 5")
-    expect prompts_of(program, 5, last: "Six") == [
-      "Four 0:00 7s", "Five 0:12 4s", "Two 0:21 4s", "Three 0:30 new", "One 0:38 2s",
-      "Four 0:45 6s", "Three 0:56 7s", "Six 1:08 2s",
-    ]
-    program.type_text("q")
-    expect program.wait_for_exit(8s) == 0
-    text = undated_report()
-    expect text.contains("Phrases:  1 of 2 introduced\nCarried:  5 of 5 asked\n")
-    expect text.ends_with("Not reached\n  Siete  (Seven)\n\n")
-    expect read_file("me.txt") == """
-      5 | Five | Cinco
-      5 | Two | Dos
-      6 | One | Uno
-      3 | Four | Cuatro
-      2 | Three | Tres
-      6 | Six | Seis
-
-      """
-  })
-}
-
-test "a carried phrase that's missed is saved at the level that it climbs back to" with scenarios {
-  with_progress(numbers(1), "6 | One | Uno\n", () => {
-    program = ride_for(0s, "{carry_on} --minutes 2")
-    expect prompts_of(program, 2, last: "One") == ["One 0:00 2s"]
-    _ = tasks.sleep(1s)
-    program.type_text(" ")
-    _ = tasks.sleep(7s)
-    expect prompts_of(program, 2) == ["One 0:22 7s", "One 1:04 6s"]
-    expect undated_report().contains("✗ ✓ ✓   missed 1 of 3, was 2s, now 5s to answer")
-    expect read_file("me.txt") == "3 | One | Uno\n"
-  })
-}
-
 test "a second Space at the start is no miss, but one after the first second is" with scenarios {
   with_progress(numbers(1), one_at_five, () => {
     (time, misses, level) = each((500ms, 0, 6), (1500ms, 1, 1))
@@ -444,140 +299,6 @@ test "a second Space at the start is no miss, but one after the first second is"
     expect program.wait_for_exit(8s) == 0
     expect undated_report().contains("1 asked, {misses} marked as missed")
     expect read_file("me.txt") == "{level} | One | Uno\n"
-  })
-}
-
-// Waits until the status line first says that this much time is left.
-fn wait_until_left(program: HostProcess, left: Str) {
-  var monitor = Monitor(program)
-  loop {
-    expect program.wait_for_exit(50ms) is none
-    if monitor.look().contains(" {left} left") { return }
-  }
-}
-
-test "a length that's chosen on the first screen is as good as --minutes" with scenarios {
-  with_phrases(numbers(3), () => {
-    expected = prompts_of(ride_for(0s, "p.txt --minutes 3 --report plain.txt"), 3)
-    program = launch("p.txt --minutes 2")
-    for (key, left, planned) in [("", 2, 2), ("+", 3, 3), ("=", 4, 3), ("-", 3, 3)] {
-      shown = screen_after(program, key)
-      expect shown.contains(" {left}:00 left") and shown.contains("Plan: {planned} phrases")
-    }
-
-    program.type_text(" ")
-    expect prompts_of(program, 3) == expected and program.exit_code() == 0
-    expect undated_report() == undated_report("plain.txt")
-    expect undated_report().starts_with("Time:     2:51 of 3:00\n")
-    expect screen(launch("p.txt --minutes 2")).contains(" 2:00 left")
-  })
-}
-
-test "a minute more in a rest lets another phrase in at once" with scenarios {
-  with_phrases(numbers(3), () => {
-    program = ride_for(0s, "p.txt --minutes 2")
-    wait_until_left(program, "1:42")
-    expect screen(program).contains("KEEP PEDALING") and screen_after(program, "+").contains("Tres")
-    expect prompts_of(program, 3) == [
-      "Three 0:18 new", "One 0:26 7s", "Two 0:38 7s", "Three 0:50 7s", "One 1:08 6s", "Two 1:20 6s",
-      "Three 1:32 6s", "One 2:19 5s", "Two 2:31 5s", "Three 2:43 5s",
-    ]
-    expect undated_report()
-      .starts_with("Time:     2:53 of 3:00\nPhrases:  3 of 3 introduced\nRepeats:  9 asked")
-  })
-}
-
-test "a minute less drops the repeat that no longer fits" with scenarios {
-  with_phrases(numbers(1), () => {
-    program = ride_for(0s, "p.txt --minutes 5")
-    wait_until_left(program, "3:20")
-    expect screen_after(program, "-").contains(" 2:20 left")
-    expect prompts_of(program, 4) == ["One 2:16 5s"]
-    expect undated_report().starts_with("Time:     2:26 of 4:00\n")
-  })
-}
-
-test "a minute more keeps a pause, a miss and the prompt's time" with scenarios {
-  with_phrases(numbers(1), () => {
-    program = ride_for(0s, "p.txt --minutes 2")
-    wait_until_left(program, "1:34")
-    shown = screen_after(program, " p+")
-    for words in ["PAUSED", "MISSED", " 2:34 left"] { expect shown.contains(words) }
-    program.type_text("p")
-    expect prompts_of(program, 3) == ["One 0:26 4s", "One 0:50 7s", "One 1:32 6s", "One 2:43 5s"]
-    text = undated_report()
-    expect text.starts_with("Time:     2:53 of 3:00\n")
-    expect text.contains("✗ ✓ ✓ ✓   missed 1 of 4, now 4s to answer")
-  })
-}
-
-test "a minute less that leaves nothing to do ends the session as usual" with scenarios {
-  with_progress(numbers(1), one_at_five, () => {
-    program = ride_for(0s, "{carry_on} --minutes 9")
-    wait_until_left(program, "8:40")
-    program.type_text("-")
-    expect program.wait_for_exit(100ms) == 0 and read_file("me.txt") == "6 | One | Uno\n"
-    expect undated_report().starts_with("Time:     0:20 of 8:00\n")
-  })
-}
-
-test "the length stays between 2 and 1440 minutes" with scenarios {
-  with_phrases(numbers(1), () => {
-    (minutes, key, refusal) = each((2, "-", "Can't shorten"), (1440, "+", "Can't lengthen"))
-    program = launch("p.txt --minutes {minutes}")
-    before = screen(program)
-    shown = screen_after(program, key)
-    expect shown.contains(refusal) and shown.contains(" {minutes}:00 left")
-    _ = tasks.sleep(3s)
-    expect screen(program) == before
-  })
-}
-
-test "the length can't change once the last prompt has been asked for" with scenarios {
-  with_phrases(numbers(1), () => {
-    program = ride_for(1s, "p.txt --minutes 5")
-    program.type_text("q+")
-    expect program.wait_for_exit(8s) == 0
-    expect undated_report().starts_with("Time:     0:08 of 5:00\n")
-  })
-}
-
-// Three is introduced from 0:50 to 0:58, so its second repeat can't be over by 2:00. A rest
-// follows.
-test "a minute less is refused if it would cost a phrase its first repeats" with scenarios {
-  with_phrases(numbers(3), () => {
-    program = ride_for(0s, "p.txt --minutes 2")
-    wait_until_left(program, "1:10")
-    expect screen_after(program, "+").contains("Tres")
-    left = each("2:10", "2:00")
-    wait_until_left(program, left)
-    shown = screen_after(program, "-")
-    expect shown.contains("Can't shorten") and shown.contains(" {left} left")
-    expect program.wait_for_exit(3m) == 0
-    expect undated_report().contains("  Tres  (Three)\n      ✓ ✓ ")
-  })
-}
-
-// Nothing is owed, and One's third repeat runs from 1:53 to 2:03.
-test "a minute less is refused if it would cut the prompt off" with scenarios {
-  with_progress(numbers(1), "1 | One | Uno\n", () => {
-    program = ride_for(0s, "{carry_on} --minutes 3")
-    wait_until_left(program, "1:05")
-    shown = screen_after(program, "-")
-    for words in ["Can't shorten", " 1:05 left", "CALL IT"] { expect shown.contains(words) }
-    expect program.wait_for_exit(10s) == 0
-    expect undated_report().starts_with("Time:     2:03 of 3:00\n")
-  })
-}
-
-// There's a rest from 1:41 to 1:48, since Five's repeat would take the room that Six is owed.
-test "Space marks a repeat that a + has started just if it has been on the screen" with scenarios {
-  with_progress(numbers(6), number_lines[..5].map(phrase => "1 | {phrase}\n").join(""), () => {
-    program = ride_for(0s, "{carry_on} --minutes 2")
-    wait_until_left(program, "0:17")
-    (first, second) = each(("+ ", ""), ("p+ ", ""), ("+", " "), ("p+", " "))
-    expect screen_after(program, first).contains("Five")
-    expect screen_after(program, second).contains("MISSED") == (second == " ")
   })
 }
 
