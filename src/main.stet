@@ -32,7 +32,7 @@ Options is cli.Cli {
 }
 
 // How long the program has to finish after a signal such as SIGTERM.
-const time_to_stop = 5s
+pub const time_to_stop = 5s
 
 // How long to wait for another program that has the report's file or the progress file locked. It
 // has to leave time to print the report after a signal.
