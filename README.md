@@ -163,4 +163,5 @@ Nothing is proved about panics. Indexes and arithmetic that aren't proved safe a
 | report.stet | The report's text |
 | main.stet | The options, the terminal and the files |
 | model.tests | The plain model of the schedule |
-| whole_program/support/ | Helpers for the tests of the whole program: the simulated machine, sample files, the terminal's picture, a terminal that can freeze, the ways out of a ride, and a simulated player |
+| main.tests, whole_program/ | Tests that run the whole program in simulation, with a file for each subject |
+| whole_program/support/ | Their helpers: the simulated machine, sample files, the terminal's picture, a terminal that can freeze, the ways out of a ride, and a simulated player |
