@@ -2,12 +2,12 @@
 // whole_program/support/ has the helpers that they share.
 import system { FakeDisk }
 import tasks
-import server/scenarios { becomes_true, read_file, run_command }
+import server/scenarios { becomes_true, read_file, run_command, write_file }
 import ./whole_program/support/freezer { Freezer, Intake }
 import ./whole_program/support/machine {
   carry_on, launch, ride_for, saved_reports, undated_report, with_phrases, with_progress,
 }
-import ./whole_program/support/monitor { screen }
+import ./whole_program/support/monitor { Monitor, screen, screen_after }
 import ./whole_program/support/samples { calls, numbers, one_at_five }
 
 with Freezer = Intake {}
@@ -39,6 +39,21 @@ test "a report file that's too busy to open is accepted"
   Disk.open.answer_next(:failed(:busy))
   check_writable("r.txt")
   expect Disk.open called
+}
+
+test "the short options and a capital Q work as the others do" with scenarios {
+  with_phrases(numbers(1), () => {
+    write_file("out.txt", "Last week")
+    unstarted = launch("p.txt -m 3 -r out.txt")
+    unstarted.type_text("Q")
+    expect unstarted.wait_for_exit(1s) == 0 and read_file("out.txt") == "Last week"
+
+    program = ride_for(2s, "p.txt -m 3 -r out.txt")
+    expect screen_after(program, "Q").contains("LAST ONE") and program.wait_for_exit(7s) == 0
+    saved = saved_reports("out.txt")
+    expect saved.starts_with("Last week\nPhrase drill, ")
+    expect saved.contains("Time:     0:08 of 3:00\n") and read_file("drill-reports.txt") is none
+  })
 }
 
 test "a second Space at the start is no miss, but one after the first second is" with scenarios {
@@ -77,5 +92,27 @@ test "in a narrow window, the prompt stays whole after q or p" with scenarios {
     text = undated_report()
     expect text.starts_with("Time:     0:08 of 20:00\n")
     expect text.contains("Introduced, but not asked\n  ¡Cuidado, atrás!  ({situation})\n")
+  })
+}
+
+test "the help for the length is beside the other keys' from 60 columns up" with scenarios {
+  (columns, above, last) = each(
+    (60, some(""), "space missed it  p resume  q finish  + = longer  - shorter"),
+    (59, some("+ = longer  - shorter"), "space missed it  p resume  q finish"),
+    (19, none, "space missed it …"),
+  )
+
+  with_phrases(numbers(1), () => {
+    program = launch("p.txt")
+    var monitor = Monitor(program)
+    monitor.resize(columns, 8)
+    for key in [" ", "p"] {
+      program.type_text(key)
+      _ = tasks.sleep(200ms)
+    }
+
+    rows = monitor.look().lines().map(row => Text(row.trim()))
+    expect rows[7] == last
+    if above is some(wanted) { expect rows[6] == wanted }
   })
 }

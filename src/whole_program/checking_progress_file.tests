@@ -77,3 +77,23 @@ test "a progress file that's also another of the files is refused, by any name" 
       == "{unusable}\"{name}\": it's also the {other}\n"
   })
 }
+
+test "of several bad files, the phrases are named first, and then the report" with scenarios {
+  (phrases, options, message) = each(
+    (
+      "One",
+      "--report no/r.txt --progress me.txt",
+      "can't read the phrases: line 1: expected a situation, a | and a call",
+    ),
+    (
+      "One | Uno",
+      "--report no/r.txt --progress me.txt",
+      "can't use the report's file: \"no/r.txt\": no such file or folder",
+    ),
+    ("One | Uno", "--report p.txt --progress p.txt", "the report can't go in the file of phrases"),
+  )
+
+  with_progress(phrases, "9 | One | Uno\n", () => {
+    expect refusal_of("p.txt {options}") == "drill: {message}\n"
+  })
+}

@@ -154,3 +154,15 @@ test "Space marks a repeat that a + has started just if it has been on the scree
     expect screen_after(program, second).contains("MISSED") == (second == " ")
   })
 }
+
+test "a Space that comes with a change of length marks the repeat that's showing" with scenarios {
+  with_progress(numbers(1), "1 | One | Uno\n", () => {
+    (key, minutes) = each(("+", 21), ("-", 19))
+    program = ride_for(2s, carry_on)
+    expect screen_after(program, "{key} ").contains("MISSED")
+    program.type_text("q")
+    expect program.wait_for_exit(11s) == 0
+    expect undated_report().starts_with("Time:     0:12 of {minutes}:00\n")
+    expect undated_report().contains("Still being missed\n  Uno  (One)\n      ✗   missed 1 of 1")
+  })
+}

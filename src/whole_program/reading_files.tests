@@ -57,6 +57,22 @@ test "a shirt number with no call is a bad line" with scenarios {
   })
 }
 
+test "the earliest bad line is the one that's named" with scenarios {
+  with_phrases("One | Uno\nOne|Uno\nThree\n", () => {
+    reason = "\"p.txt\": line 2: this phrase is listed twice"
+    expect refusal_of("p.txt --progress new.txt")
+      == "drill: can't keep progress for these phrases: {reason}\n"
+    expect refusal_of("p.txt")
+      == "drill: can't read the phrases: line 3: expected a situation, a | and a call\n"
+  })
+}
+
+test "a file of phrases in Latin-1 is refused" with scenarios {
+  with_phrases(concat(["Three | Tr", [0xe9], "s\n"]), () => {
+    expect refusal_of("p.txt") == "drill: can't read the phrases: \"p.txt\": it isn't UTF-8 text\n"
+  })
+}
+
 test "no kind of line ending joins a phrase to a comment" with scenarios {
   end = each(LineEnding.all).text
   with_phrases("# Defending{end}Man on | ¡Cuidado!{end}# Attacking\nTurn | ¡Gira!\n", () => {

@@ -1,9 +1,9 @@
 // The date in the report's heading.
 import tasks
 import time
-import server/scenarios { HostProcess }
+import server/scenarios { HostProcess, write_file }
 import ./support/freezer { Freezer, Intake }
-import ./support/machine { carry_on, launch, saved_reports, with_progress }
+import ./support/machine { carry_on, launch, ride_for, saved_reports, with_phrases, with_progress }
 import ./support/samples { numbers, one_at_five }
 import ./support/way_out { EarlyWayOut, leave_by }
 
@@ -26,6 +26,26 @@ test "the report is dated when the ride started, and not at launch" with scenari
     program.type_text("pq")
     expect program.wait_for_exit(10s) == 0
     expect saved_reports().starts_with("Phrase drill, 2027-01-08 00:03 UTC\n")
+  })
+}
+
+// A TZif file for Madrid in winter. It has no changes, and one offset of an hour, named CET.
+fn madrid() -> List<u8> {
+  var file = concat(["TZif", [0; 16]])
+  for count in [0, 0, 0, 0, 1, 4] { file.put_be32(u32(count)) }
+  file.put_be32(3600)
+  concat([file, [0, 0], "CET", [0]])
+}
+
+test "the report has the local time, or UTC if the zone is unknown" with scenarios {
+  (zone, shown) = each(("Europe/Madrid", "10:30 CET"), ("Nowhere/Land", "09:30 UTC"))
+  with_phrases(numbers(1), settings: ["TZ={zone}"], () => {
+    write_file("/usr/share/zoneinfo/Europe/Madrid", madrid())
+    set_clock("2027-01-07T09:30:00Z")
+    program = ride_for(2s, "p.txt")
+    program.type_text("q")
+    expect program.wait_for_exit(7s) == 0
+    expect saved_reports().starts_with("Phrase drill, 2027-01-07 {shown}\n")
   })
 }
 

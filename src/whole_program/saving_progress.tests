@@ -59,6 +59,15 @@ test "what the tutor changes during the ride is kept, unless the phrase was aske
   })
 }
 
+test "a progress file that's removed during the ride is begun afresh" with scenarios {
+  with_progress(numbers(1), "5 | One | Uno\n3 | Two | Dos\n", () => {
+    program = ride_for(2s, carry_on)
+    io.remove("me.txt")
+    program.type_text("q")
+    expect program.wait_for_exit(7s) == 0 and read_file("me.txt") == "6 | One | Uno\n"
+  })
+}
+
 test "sessions that overlap keep each other's work" with scenarios {
   with_progress(numbers(1), two_at_three, () => {
     write_file("two.txt", "Two | Dos")

@@ -7,12 +7,13 @@ import /src/main
 import ./freezer { FreezableOutput }
 import ./monitor { screen }
 
-// Runs a scene with these phrases in p.txt.
-pub fn with_phrases(phrases: [u8], scene: fn()) {
+// Runs a scene with these phrases in p.txt. Each setting is an environment variable, as "TZ=UTC".
+pub fn with_phrases(phrases: [u8], settings: [Str] = [], scene: fn()) {
   files: List<(Str, [u8])> = [("p.txt", phrases)]
   scenarios.run(
     () => with Stdout = FreezableOutput {} { main.main() },
     autostart: false,
+    settings: settings,
     files: files,
     scene,
   )
