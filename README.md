@@ -152,6 +152,7 @@ Nothing is proved about panics. Indexes and arithmetic that aren't proved safe a
 ## The code
 | In src/ | What it has |
 |-|-|
+| lines.stet, phrase.stet | The rules for a line and for a phrase, which both files share |
 | deck.stet | Reading the tutor's file |
 | progress.stet | The progress file's lines, and what a ride changes in them |
 | pace.stet | The levels, and the stages of a prompt |

@@ -1,4 +1,6 @@
+import unicode
 import ./helpers { LineEnding, add_line, is_line_ending }
+import ./lines { BadLine }
 
 const spanish: [u8] = embed "../phrases/spanish.txt"
 
@@ -15,19 +17,19 @@ test "a file from a word processor is tidied" {
 }
 
 test "a bad line is refused with its number" {
-  expect parse("a | b\n\nc") fails :bad_line(3, :no_bar)
-  expect parse("a | b | c") fails :bad_line(1, :extra_bar)
-  expect parse("\u{a0}| b") fails :bad_line(1, :no_situation)
-  expect parse("a | \u{7}") fails :bad_line(1, :no_call)
+  expect parse("a | b\n\nc") fails BadLine { number: 3, fault: :no_bar }
+  expect parse("a | b | c") fails BadLine { number: 1, fault: :extra_bar }
+  expect parse("\u{a0}| b") fails BadLine { number: 1, fault: :no_situation }
+  expect parse("a | \u{7}") fails BadLine { number: 1, fault: :no_call }
 }
 
 test "a phrase that's listed twice is refused only on request" {
   text = "a | b\n# Again\na | c\na|b"
   expect parse(text).size == 3
-  expect parse(text, allows_duplicates: false) fails :listed_twice(4)
+  expect parse(text, allows_duplicates: false) fails BadLine { number: 4, fault: :listed_twice }
 }
 
-test "a file with no phrases is refused" { expect parse(each("", "# a | b\n")) fails :no_phrases }
+test "a file with no phrases is refused" { expect parse(each("", "# a | b\n")) fails NoPhrases {} }
 
 test "whatever is read is safe to print" (situation: Text, call: Text) {
   for phrase in parse("a{situation}|{call}b") catch _ { return } {
@@ -49,8 +51,8 @@ test "no invisible character makes a line, a comment or a call into something el
     if not unicode.is_default_ignorable(char) { continue }
     expect parse("{char}\n{char} {char}# x | y\n{char}a | b")
       == [Phrase { situation: "a", call: "b" }]
-    expect parse("{char} | b") fails :bad_line(1, :no_situation)
-    expect parse("a | {char}") fails :bad_line(1, :no_call)
+    expect parse("{char} | b") fails BadLine { number: 1, fault: :no_situation }
+    expect parse("a | {char}") fails BadLine { number: 1, fault: :no_call }
   }
 }
 
@@ -119,9 +121,9 @@ test "each line is taken, refused by its number, or skipped, as the tutor meant 
   }
 
   if first_bad is some(number) {
-    expect parse(text) fails :bad_line(refused, :no_bar) and refused == number
+    expect parse(text) fails BadLine { number: refused, fault: :no_bar } and refused == number
   } else if phrases.is_empty() {
-    expect parse(text) fails :no_phrases
+    expect parse(text) fails NoPhrases {}
   } else {
     expect parse(text) == phrases
   }

@@ -13,6 +13,7 @@ import zone { Zone }
 import extra/term_ui as ui
 import ./deck { Deck }
 import ./display { Display, InterruptibleOutput, Output, WatchedScreen }
+import ./lines { BadLine }
 import ./planner { Bounds, Carried }
 import ./progress { Progress }
 import ./report
@@ -225,7 +226,7 @@ fn main() -> u8 {
     io.read_text(phrases_path),
     allows_duplicates: progress_path is none,
   ) catch e {
-    if e is deck.Error(:listed_twice(_)) {
+    if e is BadLine { fault: :listed_twice, .. } {
       reason = Unusable { path: phrases_path.display(), reason: "{e}" }
       return io.report(2, "drill: can't keep progress for these phrases: {reason}")
     }

@@ -2,9 +2,10 @@
 // situation, a call and a countdown, each of which may be empty.
 import extra/tui { Frame, Run, Style }
 import ./clock_text
-import ./deck { Deck, Phrase }
+import ./deck { Deck }
 import ./large_digits
 import ./pace { Kind, Prompt }
+import ./phrase { Phrase }
 import ./session { Session }
 
 pub data Poster {

@@ -1,34 +1,22 @@
 // The file that remembers each phrase's level between rides. Each line is
 // `level | situation | call`.
-import ./deck { Deck, Phrase }
+import ./deck { Deck }
 import ./drill { Turn }
+import ./lines { Fault }
 import ./pace { Level }
+import ./phrase { Phrase }
 import ./planner { Carried }
 
 // The level of each phrase's next repeat, in order of their last repeats, oldest first.
 pub type Progress = Map<Phrase, Level>
 
-pub table Fault | message: LogLine {
-  bad_parts     | "expected a level, a |, a situation, a | and a call"
-  bad_level     | "expected a level from 1 to 6 before the first |"
-  listed_twice  | "this phrase is listed twice"
-}
-
-pub data BadLine { number: Int, fault: Fault }
-
-BadLine is Shown {
-  fn text(self) -> LogLine { "line {@number}: {@fault.message}" }
-}
-
 pub fn parse(text: Str) -> Progress {
   var saved = Progress()
-  for index, raw_line in deck.lines(text) {
-    line = deck.cleaned(raw_line)
-    if line.is_empty() { continue }
-    (phrase, level) = parse_line(line) catch fault { fail BadLine { number: index + 1, fault } }
-    if saved.has(phrase) { fail BadLine { number: index + 1, fault: :listed_twice } }
+  lines.read_each(text, line => {
+    (phrase, level) = parse_line(line)
+    if saved.has(phrase) { fail Fault.listed_twice }
     saved[phrase] = level
-  }
+  })
 
   saved
 }
@@ -37,7 +25,10 @@ fn parse_line(line: Str) -> (Phrase, Level) {
   (digits, some(rest)) = line.cut('|') else fail Fault.bad_parts
   number = digits.trim().parse_digits(10) else fail Fault.bad_level
   level = Level.all.get(number - 1) else fail Fault.bad_level
-  phrase = deck.parse_phrase(deck.cleaned(rest)) catch _ { fail Fault.bad_parts }
+
+  // In the file of phrases the situation begins its line, so anything invisible before it is
+  // dropped. It has to be dropped here too, or the two wouldn't match.
+  phrase = Phrase.parse(lines.from_first_visible(rest)) catch _ { fail Fault.bad_parts }
   (phrase, level)
 }
 

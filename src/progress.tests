@@ -1,5 +1,6 @@
 import unicode
 import ./helpers { LineEnding, add_line, is_line_ending }
+import ./lines { BadLine }
 import ./pace { Answer, Kind, Prompt }
 
 fn entries(saved: Progress) -> List<(Text, Text, Level)> {
@@ -111,7 +112,10 @@ fn expect_same_phrase(one: Str, other: Str, is_same: Bool) {
       == if is_same { 1 } else { 2 }
     if is_same {
       expect parse("5 | {first}\n2 | {second}") fails BadLine { number: 2, fault: :listed_twice }
-      expect deck.parse("{first}\n{second}", allows_duplicates: false) fails :listed_twice(2)
+      expect deck.parse("{first}\n{second}", allows_duplicates: false) fails BadLine {
+        number: 2,
+        fault: :listed_twice,
+      }
     }
   }
 }

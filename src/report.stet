@@ -1,8 +1,9 @@
 // The report for the tutor, which puts the phrases that need the most work first.
 import ./clock_text
-import ./deck { Deck, Phrase }
+import ./deck { Deck }
 import ./drill { Drill, Turn }
 import ./pace { Answer, Level }
+import ./phrase { Phrase }
 import ./session { Session }
 
 // How a phrase that was shown went. `at` is its position in the deck, `saved` is the level that it

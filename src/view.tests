@@ -1,7 +1,7 @@
 // These tests run the view with no terminal.
-import ./deck { Phrase }
 import ./helpers { wait }
 import ./large_digits
+import ./phrase { Phrase }
 import ./planner { Bounds }
 
 // A five-minute session of one phrase, whose first repeat runs from 23s to 35s.
