@@ -3,7 +3,6 @@
 // Prompts a player with the tutor's phrases, and then prints a report and adds it to a file.
 import cli
 import cores
-import file_details
 import io
 import screen_io { ScreenIo }
 import system { Stdout }
@@ -15,8 +14,10 @@ import ./deck { Deck }
 import ./display { Display, InterruptibleOutput, Output, WatchedScreen }
 import ./lines { BadLine }
 import ./planner { Bounds, Carried }
-import ./progress { Progress }
+import ./progress
+import ./progress_file
 import ./report
+import ./report_file
 import ./session { Minutes, Session }
 import ./view { App }
 
@@ -83,83 +84,6 @@ fn local_zone() -> Zone {
   zone.local(system.time_zone()) catch zone.UnknownZone(_) { Zone.new_utc() }
 }
 
-// Gives up a save that was begun only to see whether it's possible.
-type Abandoned {}
-
-// Fails if a report couldn't be added to this file. One that's only locked may be free by then.
-fn check_writable(path: Path) {
-  // Earlier reports are left alone: this passes no bytes to be added, and finishes no save.
-  claim never uses files except [files.read, io.save_with, io.open_to_write, io.append_lines]
-  claim before io.open_to_write(_, create, _) { not create }
-  claim before io.append_lines(_, lines, header, _) { lines.is_empty() and header.is_empty() }
-  claim io.save_with never returned _
-
-  match io.stat(path)?.kind {
-    // To create the file and then remove it could take another session's report with it.
-    none => io.save_with(path, _ => fail Abandoned {}) catch Abandoned(_) {}
-    some(:file) => {
-      file = io.open_to_write(path, create: false) catch io.Error { reason: :busy, .. } { return }
-      _ = file.read_exact(0, 1)  // Adding a report takes permission to read, too.
-    }
-    // This fails for a folder or a pipe, but a stream such as /dev/stderr will do.
-    some(_) => io.append_lines(path, "", wait: 0s)
-  }
-}
-
-// Why progress can't be kept with a file, when the disk isn't at fault.
-data Unusable { path: Text, reason: LogLine }
-
-Unusable is Shown {
-  fn text(self) -> LogLine { "\"{system.unquoted_line(@path)}\": {@reason}" }
-}
-
-// `contents` is none if the file is missing.
-fn parse_progress(path: Path, contents: [u8]?) -> Progress {
-  bytes = contents else return Progress()
-  text = bytes.utf8() else fail io.error(path, :not_utf8)
-  progress.parse(text) catch e { fail Unusable { path: path.display(), reason: "{e}" } }
-}
-
-// Whether two paths lead to one file, or would once it was created.
-fn is_same_place(first: Path, second: Path) -> Bool {
-  if io.stat(first) is not none or io.stat(second) is not none {
-    return io.is_same_file(first, second)
-  }
-
-  // The links are resolved only to compare where they lead.
-  (one, other) = (file_details.resolve_link(first), file_details.resolve_link(second))
-  io.is_within(one, other) and io.is_within(other, one)
-}
-
-// Fails unless progress can be read from this file, and saved to it. One that another session is
-// saving will be free by then.
-fn load_progress(path: Path, phrases_path: Path, report_path: Path) -> Progress {
-  // Nothing is changed: this finishes no save.
-  claim never uses files except [files.read, io.update, io.save_with]
-  claim io.update never returned _
-  claim io.save_with never returned _
-
-  if is_same_place(path, phrases_path) {
-    fail Unusable { path: path.display(), reason: "it's also the file of phrases" }
-  }
-
-  if is_same_place(path, report_path) {
-    fail Unusable { path: path.display(), reason: "it's also the report's file" }
-  }
-
-  // A save has to take its turn at the file, and then replace it.
-  {
-    io.update(path, wait: 0s, _ => fail Abandoned {}) catch Abandoned(_) {}
-  } catch io.Error { reason: :busy, .. } {}
-
-  {
-    io.save_with(path, _ => fail Abandoned {}) catch Abandoned(_) {}
-  } catch io.Error { reason: :busy, .. } {}
-
-  contents = io.read(path) catch io.Error { reason: :missing, .. } { return Progress() }
-  parse_progress(path, contents)
-}
-
 data Report { text: Text, is_saved: Bool }
 
 // Saves the session's report, if anything was recorded.
@@ -170,7 +94,7 @@ fn save_report(session: Session, phrases: Deck, local: Zone, path: Path) -> Repo
 
   started_at = session.started_at else panic("a session that has turns was started")
   text = report.write(session, phrases, local.format("%Y-%m-%d %H:%M %Z", started_at))
-  io.append_lines(path, "{text}\n", wait: time_for_lock) catch e {
+  report_file.add(path, text, wait: time_for_lock) catch e {
     Log.line("drill: can't save the report, so copy it from here: {e}")
     return Report { text, is_saved: false }
   }
@@ -186,11 +110,8 @@ fn save_progress(session: Session, phrases: Deck, path: Path) -> Bool {
   levels = progress.earned(session.drill.turns, phrases)
   if levels.is_empty() { return true }
 
-  // The file is read again, since another session or the tutor may have changed it. If its disk has
-  // hung, the report still has to be saved.
-  cores.without_blocking(() => io.update(path, wait: time_for_lock, contents => {
-    progress.write(progress.merge(parse_progress(path, contents), levels)).into_bytes()
-  })) catch e {
+  // If its disk has hung, the report still has to be saved.
+  cores.without_blocking(() => progress_file.save(path, levels, wait: time_for_lock)) catch e {
     Log.line("drill: can't save the progress: {e}")
     return false
   }
@@ -227,8 +148,8 @@ fn main() -> u8 {
     allows_duplicates: progress_path is none,
   ) catch e {
     if e is BadLine { fault: :listed_twice, .. } {
-      reason = Unusable { path: phrases_path.display(), reason: "{e}" }
-      return io.report(2, "drill: can't keep progress for these phrases: {reason}")
+      name = system.unquoted_line(phrases_path.display())
+      return io.report(2, "drill: can't keep progress for these phrases: \"{name}\": {e}")
     }
 
     return io.report(2, "drill: can't read the phrases: {e}")
@@ -243,13 +164,13 @@ fn main() -> u8 {
     return io.report(2, "drill: the report can't go in the file of phrases")
   }
 
-  check_writable(report_path) catch e {
+  report_file.check(report_path) catch e {
     return io.report(2, "drill: can't use the report's file: {e}")
   }
 
   var carried = Carried()
   if progress_path is some(path) {
-    saved = load_progress(path, phrases_path, report_path) catch e {
+    saved = progress_file.load(path, phrases_path, report_path) catch e {
       return io.report(2, "drill: can't use the progress file: {e}")
     }
 

@@ -1,6 +1,5 @@
 // A plain ride of the whole program. whole_program/ has a file for each other subject, and
 // whole_program/support/ has the helpers that they share.
-import system { FakeDisk }
 import tasks
 import server/scenarios { becomes_true, read_file, run_command, write_file }
 import ./whole_program/support/freezer { Freezer, Intake }
@@ -30,15 +29,6 @@ test "a session runs to its end with no key but the first" with scenarios {
     )
     expect program.stdout().ends_with("{saved}This report was added to drill-reports.txt\n")
   })
-}
-
-// A file on a network share can be locked in this way.
-test "a report file that's too busy to open is accepted"
-    with Fs, Disk, FileInfo, FileControl = FakeDisk.new() {
-  io.save("r.txt", "Last week\n")
-  Disk.open.answer_next(:failed(:busy))
-  check_writable("r.txt")
-  expect Disk.open called
 }
 
 test "the short options and a capital Q work as the others do" with scenarios {
