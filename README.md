@@ -163,7 +163,8 @@ Nothing is proved about panics. Indexes and arithmetic that aren't proved safe a
 | display.stet | Coping with a terminal that has stopped taking output |
 | report.stet | The report's text |
 | report_file.stet, progress_file.stet | Checking and saving each of those files, helped by trial.stet |
-| main.stet | The options, the terminal and the saves |
+| saving.stet | Saving the report and the levels side by side |
+| main.stet | The options and the terminal |
 | model.tests | The plain model of the schedule |
 | main.tests, whole_program/ | Tests that run the whole program in simulation, with a file for each subject |
 | whole_program/support/ | Their helpers: the simulated machine, sample files, the terminal's picture, a terminal that can freeze, the ways out of a ride, and a simulated player |

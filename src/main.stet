@@ -2,7 +2,6 @@
 //
 // Prompts a player with the tutor's phrases, and then prints a report and adds it to a file.
 import cli
-import cores
 import io
 import screen_io { ScreenIo }
 import system { Stdout }
@@ -16,8 +15,8 @@ import ./lines { BadLine }
 import ./planner { Bounds, Carried }
 import ./progress
 import ./progress_file
-import ./report
 import ./report_file
+import ./saving { Receipt }
 import ./session { Minutes, Session }
 import ./view { App }
 
@@ -35,10 +34,6 @@ Options is cli.Cli {
 
 // How long the program has to finish after a signal such as SIGTERM.
 pub const time_to_stop = 5s
-
-// How long to wait for another program that has the report's file or the progress file locked. It
-// has to leave time to print the report after a signal.
-const time_for_lock = 2s
 
 // The list leaves out `Stdout.write` and `Console`, which on a frozen terminal would keep a signal
 // from ending the view.
@@ -84,61 +79,6 @@ fn local_zone() -> Zone {
   zone.local(system.time_zone()) catch zone.UnknownZone(_) { Zone.new_utc() }
 }
 
-data Report { text: Text, is_saved: Bool }
-
-// Saves the session's report, if anything was recorded.
-fn save_report(session: Session, phrases: Deck, local: Zone, path: Path) -> Report? {
-  proved require session.status is :over
-
-  if session.drill.turns.is_empty() { return none }
-
-  started_at = session.started_at else panic("a session that has turns was started")
-  text = report.write(session, phrases, local.format("%Y-%m-%d %H:%M %Z", started_at))
-  report_file.add(path, text, wait: time_for_lock) catch e {
-    Log.line("drill: can't save the report, so copy it from here: {e}")
-    return Report { text, is_saved: false }
-  }
-
-  Report { text, is_saved: true }
-}
-
-// Saves the levels of the phrases that were asked, if any were. Returns false if that fails.
-fn save_progress(session: Session, phrases: Deck, path: Path) -> Bool {
-  // Until then, the last prompt may have a miss that isn't among the turns.
-  proved require session.status is :over
-
-  levels = progress.earned(session.drill.turns, phrases)
-  if levels.is_empty() { return true }
-
-  // If its disk has hung, the report still has to be saved.
-  cores.without_blocking(() => progress_file.save(path, levels, wait: time_for_lock)) catch e {
-    Log.line("drill: can't save the progress: {e}")
-    return false
-  }
-
-  true
-}
-
-// Neither save waits for the other. Progress that was held up could be saved over that of a session
-// which ended later.
-fn save_both(
-  session: Session,
-  phrases: Deck,
-  local: Zone,
-  report_path: Path,
-  progress_path: Path?,
-) -> (Report?, Bool) {
-  proved require session.status is :over
-
-  tasks.all(
-    () => save_report(session, phrases, local, report_path),
-    () => {
-      path = progress_path else return true
-      as_cleanup(() => save_progress(session, phrases, path))
-    },
-  )
-}
-
 fn main() -> u8 {
   options = cli.read<Options>("drill") catch e { return cli.report(e) }
   phrases_path = options.phrases.path()
@@ -180,15 +120,21 @@ fn main() -> u8 {
   local = local_zone()
   bounds = Bounds { length: 1m * options.minutes, phrase_count: phrases.size, carried }
   var app = App { session: Session.new(bounds), keeps_progress: progress_path is not none }
-  var written: Report? = none, is_progress_saved = true
+  var written: Receipt? = none
   code = run_on_screen(edit app, phrases, (edit session) => {
     session.stop()
-    (written, is_progress_saved) = save_both(session, phrases, local, report_path, progress_path)
+    written = saving.save_ride(session, phrases, local, report_path, progress_path)
   })
 
-  // It's printed even if it couldn't be saved.
-  Report { text, is_saved } = written else return code
-  note = if is_saved { "\nThis report was added to {report_path.display()}\n" } else { "" }
-  io.write_stdout(text + note) catch e { return io.report(1, "drill: can't print the report: {e}") }
-  if is_saved and is_progress_saved { code } else { 1 }
+  receipt = written else return code
+  print_report(receipt, report_path) catch e {
+    return io.report(1, "drill: can't print the report: {e}")
+  }
+
+  if receipt.has_failure() { 1 } else { code }
+}
+
+fn print_report(receipt: Receipt, path: Path) {
+  note = if receipt.report is :saved { "\nThis report was added to {path.display()}\n" } else { "" }
+  io.write_stdout(receipt.text + note)
 }
