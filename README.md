@@ -163,6 +163,7 @@ Nothing is proved about panics. Indexes and arithmetic that aren't proved safe a
 | display.stet | Coping with a terminal that has stopped taking output |
 | report.stet | The report's text |
 | report_file.stet, progress_file.stet | Checking and saving each of those files, helped by trial.stet |
+| setup.stet | Reading the files before a ride, and the refusals |
 | saving.stet | Saving the report and the levels side by side |
 | main.stet | The options and the terminal |
 | model.tests | The plain model of the schedule |

@@ -11,13 +11,10 @@ import zone { Zone }
 import extra/term_ui as ui
 import ./deck { Deck }
 import ./display { Display, InterruptibleOutput, Output, WatchedScreen }
-import ./lines { BadLine }
-import ./planner { Bounds, Carried }
-import ./progress
-import ./progress_file
-import ./report_file
+import ./planner { Bounds }
 import ./saving { Receipt }
 import ./session { Minutes, Session }
+import ./setup { Paths }
 import ./view { App }
 
 // Drills the phrases in PHRASES, a text file whose lines are `situation | call`.
@@ -30,6 +27,14 @@ data Options {
 
 Options is cli.Cli {
   phrases as "PHRASES", minutes as "-m --minutes", report as "-r --report", progress as "--progress"
+}
+
+fn Options.paths(self) -> Paths {
+  Paths {
+    phrases: @phrases.path(),
+    report: @report?.path() else "drill-reports.txt",
+    progress: @progress?.path(),
+  }
 }
 
 // How long the program has to finish after a signal such as SIGTERM.
@@ -81,53 +86,22 @@ fn local_zone() -> Zone {
 
 fn main() -> u8 {
   options = cli.read<Options>("drill") catch e { return cli.report(e) }
-  phrases_path = options.phrases.path()
-  progress_path = options.progress?.path()
-  phrases = deck.parse(
-    io.read_text(phrases_path),
-    allows_duplicates: progress_path is none,
-  ) catch e {
-    if e is BadLine { fault: :listed_twice, .. } {
-      name = system.unquoted_line(phrases_path.display())
-      return io.report(2, "drill: can't keep progress for these phrases: \"{name}\": {e}")
-    }
-
-    return io.report(2, "drill: can't read the phrases: {e}")
-  }
-
-  report_path: Path = options.report?.path() else "drill-reports.txt"
-  is_phrase_file = io.is_same_file(report_path, phrases_path) catch e {
-    return io.report(2, "drill: can't use the report's file: {e}")
-  }
-
-  if is_phrase_file {
-    return io.report(2, "drill: the report can't go in the file of phrases")
-  }
-
-  report_file.check(report_path) catch e {
-    return io.report(2, "drill: can't use the report's file: {e}")
-  }
-
-  var carried = Carried()
-  if progress_path is some(path) {
-    saved = progress_file.load(path, phrases_path, report_path) catch e {
-      return io.report(2, "drill: can't use the progress file: {e}")
-    }
-
-    carried = progress.carried(saved, phrases)
+  paths = options.paths()
+  (phrases, carried) = setup.load(paths) catch refusal {
+    return io.report(2, "drill: {refusal.reason}")
   }
 
   local = local_zone()
   bounds = Bounds { length: 1m * options.minutes, phrase_count: phrases.size, carried }
-  var app = App { session: Session.new(bounds), keeps_progress: progress_path is not none }
+  var app = App { session: Session.new(bounds), keeps_progress: paths.progress is not none }
   var written: Receipt? = none
   code = run_on_screen(edit app, phrases, (edit session) => {
     session.stop()
-    written = saving.save_ride(session, phrases, local, report_path, progress_path)
+    written = saving.save_ride(session, phrases, local, paths)
   })
 
   receipt = written else return code
-  print_report(receipt, report_path) catch e {
+  print_report(receipt, paths.report) catch e {
     return io.report(1, "drill: can't print the report: {e}")
   }
 

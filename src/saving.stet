@@ -8,6 +8,7 @@ import ./progress_file
 import ./report
 import ./report_file
 import ./session { Session }
+import ./setup { Paths }
 
 // How long to wait for another program that has the report's file or the progress file locked. It
 // has to leave time to print the report after a signal.
@@ -21,13 +22,7 @@ pub data Receipt { text: Text, report: Outcome, progress: Outcome }
 pub fn Receipt.has_failure(self) -> Bool { @report is :failed or @progress is :failed }
 
 // Returns none, and saves nothing, if nothing was recorded.
-pub fn save_ride(
-  session: Session,
-  phrases: Deck,
-  local: Zone,
-  report_path: Path,
-  progress_path: Path?,
-) -> Receipt? {
+pub fn save_ride(session: Session, phrases: Deck, local: Zone, paths: Paths) -> Receipt? {
   // Until then, the last prompt may have a miss that isn't among the turns.
   proved require session.status is :over
 
@@ -39,8 +34,8 @@ pub fn save_ride(
   // Neither save waits for the other. Progress that was held up could be saved over that of a
   // session which ended later.
   (report_outcome, progress_outcome) = tasks.all(
-    () => save_report(text, report_path),
-    () => as_cleanup(() => save_progress(session, phrases, progress_path)),
+    () => save_report(text, paths.report),
+    () => as_cleanup(() => save_progress(session, phrases, paths.progress)),
   )
 
   Receipt { text, report: report_outcome, progress: progress_outcome }
