@@ -165,7 +165,8 @@ Nothing is proved about panics. Indexes and arithmetic that aren't proved safe a
 | report_file.stet, progress_file.stet | Checking and saving each of those files, helped by trial.stet |
 | setup.stet | Reading the files before a ride, and the refusals |
 | saving.stet | Saving the report and the levels side by side |
-| main.stet | The options and the terminal |
+| full_screen.stet | Taking over the terminal, and putting it back |
+| main.stet | The options, and the steps of a run: setting up, riding, saving and printing the report |
 | model.tests | The plain model of the schedule |
 | main.tests, whole_program/ | Tests that run the whole program in simulation, with a file for each subject |
 | whole_program/support/ | Their helpers: the simulated machine, sample files, the terminal's picture, a terminal that can freeze, the ways out of a ride, and a simulated player |

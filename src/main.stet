@@ -3,15 +3,11 @@
 // Prompts a player with the tutor's phrases, and then prints a report and adds it to a file.
 import cli
 import io
-import screen_io { ScreenIo }
-import system { Stdout }
-import tasks
-import terminal
+import system
 import zone { Zone }
-import extra/term_ui as ui
 import ./deck { Deck }
-import ./display { Display, InterruptibleOutput, Output, WatchedScreen }
-import ./planner { Bounds }
+import ./full_screen
+import ./planner { Bounds, Carried }
 import ./saving { Receipt }
 import ./session { Minutes, Session }
 import ./setup { Paths }
@@ -37,53 +33,6 @@ fn Options.paths(self) -> Paths {
   }
 }
 
-// How long the program has to finish after a signal such as SIGTERM.
-pub const time_to_stop = 5s
-
-// The list leaves out `Stdout.write` and `Console`, which on a frozen terminal would keep a signal
-// from ending the view.
-fn run_view(edit app: App, phrases: Deck, screen: terminal.Screen) -> ui.Ending
-    uses tasks, settings, Clock, Display, ScreenIo.implement, Signals.received, Stdin,
-      Stdout.implement, Stdout.write_unbuffered, Terminal, Terminal.set_input_mode {
-  options = ui.Options { uses_mouse: false }
-  with Stdout = InterruptibleOutput {} {
-    with ScreenIo = screen.io() {
-      with ScreenIo = WatchedScreen {} {
-        ui.run(edit app, options, (edit draft, edit provider) => with ui.View = edit provider {
-          is_frozen = Display.is_frozen(Clock.monotonic())
-          view.show(edit draft, phrases, is_frozen, Display.frames_sent())
-        })
-      }
-    }
-  }
-}
-
-// Takes over the terminal, runs the view until it ends, and then puts the terminal back. Returns
-// the exit code. `before_closing` runs before that last step, which may never end, and while
-// signals are still caught.
-fn run_on_screen(edit app: App, phrases: Deck, before_closing: fn(edit Session)) -> u8 {
-  (ending, received) = terminal.full_screen(time_to_stop, screen => with Display = Output {} {
-    view_ending = run_view(edit app, phrases, screen)
-    as_cleanup(() => before_closing(edit app.session))
-    display.flush()
-    view_ending
-  }) catch e {
-    return io.report(1, "drill: can't use the terminal: {e}")
-  }
-
-  // If a signal stopped the program, it exits by that signal once main has returned.
-  if received is some(signal) { Signals.exit_with_signal(signal) }
-  match ending {
-    :quit => 0
-    :interrupted => 130  // as a shell reports Ctrl-C
-  }
-}
-
-// The report's date names its zone, so UTC will do if the machine's is unknown.
-fn local_zone() -> Zone {
-  zone.local(system.time_zone()) catch zone.UnknownZone(_) { Zone.new_utc() }
-}
-
 fn main() -> u8 {
   options = cli.read<Options>("drill") catch e { return cli.report(e) }
   paths = options.paths()
@@ -91,21 +40,30 @@ fn main() -> u8 {
     return io.report(2, "drill: {refusal.reason}")
   }
 
-  local = local_zone()
-  bounds = Bounds { length: 1m * options.minutes, phrase_count: phrases.size, carried }
-  var app = App { session: Session.new(bounds), keeps_progress: paths.progress is not none }
-  var written: Receipt? = none
-  code = run_on_screen(edit app, phrases, (edit session) => {
-    session.stop()
-    written = saving.save_ride(session, phrases, local, paths)
-  })
-
+  (code, written) = ride(phrases, carried, options.minutes, paths)
   receipt = written else return code
   print_report(receipt, paths.report) catch e {
     return io.report(1, "drill: can't print the report: {e}")
   }
 
   if receipt.has_failure() { 1 } else { code }
+}
+
+// Runs a session and saves it. Returns the exit code for the way that it ended, and a receipt
+// unless there was nothing to save.
+fn ride(phrases: Deck, carried: Carried, minutes: Minutes, paths: Paths) -> (u8, Receipt?) {
+  local = local_zone()
+  bounds = Bounds { length: 1m * minutes, phrase_count: phrases.size, carried }
+  var app = App { session: Session.new(bounds), keeps_progress: paths.progress is not none }
+  full_screen.run(edit app, phrases, (edit session) => {
+    session.stop()
+    saving.save_ride(session, phrases, local, paths)
+  })
+}
+
+// The report's date names its zone, so UTC will do if the machine's is unknown.
+fn local_zone() -> Zone {
+  zone.local(system.time_zone()) catch zone.UnknownZone(_) { Zone.new_utc() }
 }
 
 fn print_report(receipt: Receipt, path: Path) {

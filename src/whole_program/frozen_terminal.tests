@@ -2,7 +2,7 @@
 import tasks
 import unix
 import server/scenarios { read_file }
-import /src/main { time_to_stop }
+import /src/full_screen { time_to_stop }
 import ./support/freezer { Freezer, Intake }
 import ./support/machine {
   carry_on, miss_at, ride_for, saved_reports, undated_report, with_phrases, with_progress,
