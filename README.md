@@ -160,7 +160,8 @@ Nothing is proved about panics. Indexes and arithmetic that aren't proved safe a
 | drill.stet | A session's run of prompts, and the claims about it |
 | session.stet | The clock, pausing, marking a miss and changing the length |
 | view.stet, poster.stet, timeline.stet | The keys and the screen, helped by large_digits.stet and clock_text.stet |
-| display.stet | Coping with a terminal that has stopped taking output |
+| freeze.stet | Noticing that the terminal has stopped taking output |
+| interruptible.stet | Letting a signal end any wait for the terminal |
 | report.stet | The report's text |
 | report_file.stet, progress_file.stet | Checking and saving each of those files, helped by trial.stet |
 | setup.stet | Reading the files before a ride, and the refusals |

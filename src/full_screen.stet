@@ -6,7 +6,8 @@ import tasks
 import terminal
 import extra/term_ui as ui
 import ./deck { Deck }
-import ./display { Display, InterruptibleOutput, Output, WatchedScreen }
+import ./freeze { FrameLog, Frames, TimedScreen }
+import ./interruptible { Held, HeldText, HoldingOutput, ReleasingScreen }
 import ./saving { Receipt }
 import ./session { Session }
 import ./view { App }
@@ -19,10 +20,10 @@ pub const time_to_stop = 5s
 pub fn run(edit app: App, phrases: Deck, save: fn(edit Session) -> Receipt?) -> (u8, Receipt?) {
   // This is kept outside, so that it outlasts a failure to put the terminal back.
   var receipt: Receipt? = none
-  (ending, received) = terminal.full_screen(time_to_stop, screen => with Display = Output {} {
+  (ending, received) = terminal.full_screen(time_to_stop, screen => with Held = HeldText {} {
     view_ending = run_view(edit app, phrases, screen)
     receipt = as_cleanup(() => save(edit app.session))
-    display.flush()
+    interruptible.flush()
     view_ending
   }) catch e {
     return (io.report(1, "drill: can't use the terminal: {e}"), receipt)
@@ -39,16 +40,24 @@ pub fn run(edit app: App, phrases: Deck, save: fn(edit Session) -> Receipt?) -> 
 // The list leaves out `Stdout.write` and `Console`, which on a frozen terminal would keep a signal
 // from ending the view.
 fn run_view(edit app: App, phrases: Deck, screen: terminal.Screen) -> ui.Ending
-    uses tasks, settings, Clock, Display, ScreenIo.implement, Signals.received, Stdin,
+    uses tasks, settings, Clock, Held, ScreenIo.implement, Signals.received, Stdin,
       Stdout.implement, Stdout.write_unbuffered, Terminal, Terminal.set_input_mode {
+  // Before you turn on the mouse or another mode, see `leave_screen` in interruptible.stet.
   options = ui.Options { uses_mouse: false }
-  with Stdout = InterruptibleOutput {} {
+
+  // Output passes from the innermost of these to the outermost.
+  // - `TimedScreen` is first, so that it times just the view's frames, and all of each one's wait.
+  // - `ReleasingScreen` adds what's held to a frame, before the real screen sends that.
+  // - `HoldingOutput` is last, since it has to catch the real screen's own writes too.
+  with Stdout = HoldingOutput {} {
     with ScreenIo = screen.io() {
-      with ScreenIo = WatchedScreen {} {
-        ui.run(edit app, options, (edit draft, edit provider) => with ui.View = edit provider {
-          is_frozen = Display.is_frozen(Clock.monotonic())
-          view.show(edit draft, phrases, is_frozen, Display.frames_sent())
-        })
+      with ScreenIo = ReleasingScreen {}, Frames = FrameLog {} {
+        with ScreenIo = TimedScreen {} {
+          ui.run(edit app, options, (edit draft, edit provider) => with ui.View = edit provider {
+            is_frozen = Frames.is_frozen(Clock.monotonic())
+            view.show(edit draft, phrases, is_frozen, Frames.count_sent())
+          })
+        }
       }
     }
   }
