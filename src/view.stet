@@ -3,9 +3,9 @@ import extra/term_ui as ui
 import extra/tui { Run, Style }
 import ./clock_text
 import ./deck { Deck }
-import ./pace { Prompt }
 import ./poster { Poster }
 import ./session { Change, Session }
+import ./sighting { Sighting }
 import ./timeline
 
 const tick = 100ms
@@ -28,11 +28,7 @@ pub data App {
   keeps_progress: Bool = false,
   // What `ui.elapsed` read when the session was last told the time.
   last_tick: Duration = 0s,
-  // The prompt of the last poster that was drawn, if it had one.
-  last_drawn: Prompt? = none,
-  // How many frames had been sent when a change of length last started a prompt. Keys that arrive
-  // together are all handled before the next.
-  frames_before_prompt: Int? = none,
+  sighting: Sighting = Sighting(),
   // The last change of length that was asked for, if it was refused.
   refusal: Refusal? = none,
 }
@@ -44,8 +40,8 @@ pub fn show(edit app: App, phrases: Deck, is_frozen: Bool, frames_sent: Int) {
   // A miss is marked only against a prompt that has been drawn. On a frozen terminal, some of its
   // time must also have passed, or it may never have got through.
   claim before Session.mark_miss(marked) {
-    marked.showing() == old app.last_drawn
-      and old app.frames_before_prompt != frames_sent
+    marked.showing() == old app.sighting.last_drawn
+      and old app.sighting.frames_before_prompt != frames_sent
       and (not is_frozen or marked.showing()?.start != marked.clock)
   }
 
@@ -53,8 +49,8 @@ pub fn show(edit app: App, phrases: Deck, is_frozen: Bool, frames_sent: Int) {
   claim before Session.mark_miss(_) { ui.is_pressed(key: :char(' ')) returned true }
   claim if not is_frozen
       and (old app.session).showing() is some(prompt)
-      and old app.last_drawn == prompt
-      and old app.frames_before_prompt != frames_sent {
+      and old app.sighting.last_drawn == prompt
+      and old app.sighting.frames_before_prompt != frames_sent {
     after ui.is_pressed(key, _, _) returned true { key != :char(' ') or Session.mark_miss called }
   }
 
@@ -84,7 +80,8 @@ pub fn show(edit app: App, phrases: Deck, is_frozen: Bool, frames_sent: Int) {
   // The screen isn't closed on a session that's still going.
   claim if ui.quit called { app.session.status is :over }
 
-  handle_keys(edit app.session, is_prompt_seen: app.is_prompt_seen(is_frozen, frames_sent))
+  is_prompt_seen = app.sighting.is_prompt_seen(app.session, is_frozen, frames_sent)
+  handle_keys(edit app.session, is_prompt_seen)
   handle_length_keys(edit app, frames_sent)
   if app.session.status is :over { return ui.quit() }
 
@@ -105,14 +102,6 @@ pub fn show(edit app: App, phrases: Deck, is_frozen: Bool, frames_sent: Int) {
   })
 }
 
-// A terminal that froze before any of a prompt's time had passed may still show the one before.
-fn App.is_prompt_seen(self, is_frozen: Bool, frames_sent: Int) -> Bool {
-  prompt = @session.showing() else return false
-  @last_drawn == prompt
-    and @frames_before_prompt != frames_sent
-    and (not is_frozen or @session.clock > prompt.start)
-}
-
 // The session's clock runs only while the whole poster is on the screen.
 fn show_poster(edit app: App, phrases: Deck, columns: Size, rows: Size, is_frozen: Bool) {
   claim if is_frozen { app.session == old app.session }
@@ -120,9 +109,9 @@ fn show_poster(edit app: App, phrases: Deck, columns: Size, rows: Size, is_froze
   // A prompt counts as drawn just when it fits. Time never passes for one that doesn't, whatever
   // its kind or stage.
   claim if poster.of(old app.session, phrases).fits(columns, rows) {
-    app.last_drawn == (old app.session).showing()
+    app.sighting.last_drawn == (old app.session).showing()
   } else {
-    app.last_drawn == old app.last_drawn and app.session == old app.session
+    app.sighting.last_drawn == old app.sighting.last_drawn and app.session == old app.session
   }
 
   // What's drawn is the session's own poster, and only if it fits.
@@ -142,7 +131,7 @@ fn show_poster(edit app: App, phrases: Deck, columns: Size, rows: Size, is_froze
   is_whole = current.fits(columns, rows)
   if is_whole {
     ui.canvas((edit frame) => current.draw(edit frame))
-    app.last_drawn = app.session.showing()
+    app.sighting.note_drawn(app.session.showing())
     var rows_left = rows
     if rows >= min_rows_for_timeline and current.fits(columns, rows - timeline.height) {
       timeline.show(app.session, columns)
@@ -196,7 +185,7 @@ fn handle_length_keys(edit app: App, frames_sent: Int) {
   change = pressed_change() else return
   before = app.session.showing()
   is_changed = app.session.change_length(change)
-  if app.session.showing() != before { app.frames_before_prompt = frames_sent }
+  if app.session.showing() != before { app.sighting.note_started_by_key(frames_sent) }
   app.refusal = if is_changed { none } else { Refusal { change, at: ui.elapsed() } }
 }
 
