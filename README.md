@@ -159,7 +159,8 @@ Nothing is proved about panics. Indexes and arithmetic that aren't proved safe a
 | planner.stet | Choosing the next prompt |
 | drill.stet | A session's run of prompts, and the claims about it |
 | session.stet | The clock, pausing, marking a miss and changing the length |
-| view.stet, poster.stet, timeline.stet | The keys and the screen, helped by large_digits.stet and clock_text.stet |
+| view.stet | The keys and the screen |
+| layout.stet, poster.stet, timeline.stet | Where the parts of the screen go, and the two largest, helped by large_digits.stet and clock_text.stet |
 | sighting.stet | Whether the player has seen the current prompt |
 | freeze.stet | Noticing that the terminal has stopped taking output |
 | interruptible.stet | Letting a signal end any wait for the terminal |

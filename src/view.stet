@@ -3,6 +3,7 @@ import extra/term_ui as ui
 import extra/tui { Run, Style }
 import ./clock_text
 import ./deck { Deck }
+import ./layout { LengthHelp }
 import ./poster { Poster }
 import ./session { Change, Session }
 import ./sighting { Sighting }
@@ -10,11 +11,8 @@ import ./timeline
 
 const tick = 100ms
 
-// With fewer rows than this, the timeline would crowd out the large digits.
-const min_rows_for_timeline = 13
-
-// The key help at its longest, with the keys that change the length, takes a row this wide.
-const min_columns_for_help = 58
+// The help changes with the status. If it could wrap, a key could take a row from the prompt.
+const key_help_rows = 1
 
 // How long the status line says that a change of length was refused.
 const refusal_time = 2s
@@ -85,25 +83,21 @@ pub fn show(edit app: App, phrases: Deck, is_frozen: Bool, frames_sent: Int) {
   handle_length_keys(edit app, frames_sent)
   if app.session.status is :over { return ui.quit() }
 
-  ui.column(height: :fill, padding: (1, 0), () => {
+  ui.column(height: :fill, padding: (layout.margin, 0), () => {
     status_line(app.session, app.recent_refusal())
     if app.keeps_progress and app.session.status is :ready { carried_line(app.session) }
-    var is_wide = false
-    ui.with_size((columns, rows) => {
-      is_wide = columns >= min_columns_for_help
-      show_poster(edit app, phrases, columns, rows, is_frozen)
-    })
 
-    // The help changes with the status. If it could wrap, a key could take a row from the prompt.
-    ui.row(height: :fixed(1), gap: 2, () => {
-      ui.key_help()
-      if is_wide { length_help(app.session) }
+    // This fills the window because the poster does, but asks for the key help's row in any case.
+    ui.with_size(height: :auto, (columns, rows) => {
+      rows_above_help = max(rows - key_help_rows, 0)
+      show_body(edit app, phrases, columns, rows_above_help, is_frozen)
     })
   })
 }
 
-// The session's clock runs only while the whole poster is on the screen.
-fn show_poster(edit app: App, phrases: Deck, columns: Size, rows: Size, is_frozen: Bool) {
+// All that's below the status line. `rows` leaves out the key help's. The session's clock runs only
+// while the whole poster is on the screen.
+fn show_body(edit app: App, phrases: Deck, columns: Size, rows: Size, is_frozen: Bool) {
   claim if is_frozen { app.session == old app.session }
 
   // A prompt counts as drawn just when it fits. Time never passes for one that doesn't, whatever
@@ -129,27 +123,52 @@ fn show_poster(edit app: App, phrases: Deck, columns: Size, rows: Size, is_froze
 
   current = poster.of(app.session, phrases)
   is_whole = current.fits(columns, rows)
-  if is_whole {
-    ui.canvas((edit frame) => current.draw(edit frame))
-    app.sighting.note_drawn(app.session.showing())
-    var rows_left = rows
-    if rows >= min_rows_for_timeline and current.fits(columns, rows - timeline.height) {
-      timeline.show(app.session, columns)
-      rows_left -= timeline.height
-    }
+  places = layout.of(current, is_whole, columns, rows)
+  show_poster(current, is_whole)
+  if places.has_timeline { timeline.show(app.session, columns) }
+  show_help(app.session, places.length_help)
 
-    if columns < min_columns_for_help and current.has_spare_row(columns, rows_left) {
-      length_help(app.session)
-    }
-  } else {
+  if is_whole { app.sighting.note_drawn(app.session.showing()) }
+  keep_time(edit app, is_visible: is_whole and not is_frozen)
+}
+
+// Takes all the rows that nothing else does.
+fn show_poster(current: Poster, is_whole: Bool) {
+  if is_whole { return ui.canvas((edit frame) => current.draw(edit frame)) }
+
+  // Left to ask for a row of its own, the message could take the key help's.
+  ui.with_size((_, _) => {
     ui.text("Enlarge the window to go on.", style: Style { color: :yellow, bold: true })
-  }
+  })
+}
 
-  if ui.every("tick", tick) {
-    now = ui.elapsed()
-    if is_whole and not is_frozen { app.session.tick(now - app.last_tick) }
-    app.last_tick = now
-  }
+fn show_help(session: Session, place: LengthHelp) {
+  if place is :own_row { length_help(session) }
+  ui.row(height: :fixed(key_help_rows), gap: 2, () => {
+    ui.key_help()
+    if place is :beside_other_keys { length_help(session) }
+  })
+}
+
+// These keys aren't left to `ui.key_help`, so that in a narrow window they can have a spare row.
+fn length_help(session: Session) {
+  if not session.is_adjustable() { return }
+  muted = ui.theme().muted
+  runs: List<Run> = [
+    Run { text: "+ =" },
+    Run { text: " longer  ", style: muted },
+    Run { text: "-" },
+    Run { text: " shorter", style: muted },
+  ]
+  ui.styled_text(runs, wraps: false)
+}
+
+// At each beat, tells the session of the time since the last, if the player could see the poster.
+fn keep_time(edit app: App, is_visible: Bool) {
+  if not ui.every("tick", tick) { return }
+  now = ui.elapsed()
+  if is_visible { app.session.tick(now - app.last_tick) }
+  app.last_tick = now
 }
 
 fn handle_keys(edit session: Session, is_prompt_seen: Bool) {
@@ -192,19 +211,6 @@ fn handle_length_keys(edit app: App, frames_sent: Int) {
 fn pressed_change() -> Change? {
   if ui.is_pressed(:char('+')) or ui.is_pressed(:char('=')) { return :lengthen }
   if ui.is_pressed(:char('-')) { :shorten } else { none }
-}
-
-// These keys aren't left to `ui.key_help`, so that in a narrow window they can have a spare row.
-fn length_help(session: Session) {
-  if not session.is_adjustable() { return }
-  muted = ui.theme().muted
-  runs: List<Run> = [
-    Run { text: "+ =" },
-    Run { text: " longer  ", style: muted },
-    Run { text: "-" },
-    Run { text: " shorter", style: muted },
-  ]
-  ui.styled_text(runs, wraps: false)
 }
 
 fn App.recent_refusal(self) -> Change? {

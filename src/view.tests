@@ -383,3 +383,8 @@ test "a prompt can have every row but those of the status line and the key help"
     }
   }
 }
+
+test "the key help keeps its row in a window that has none for the prompt" {
+  var bike = Bike.new((40, 2))
+  expect bike.ride("") == "0 of 1 phrase 5:00 left space start q quit"
+}
