@@ -12,14 +12,14 @@ pub table Level | gap: Duration | answer_time: Duration {
 }
 
 // How long a new phrase is shown with its call.
-pub const study_time = 7s
+const study_time = 7s
 
 // How long the call is shown after the countdown.
-pub const reveal_time = 4s
+const reveal_time = 4s
 
 // The blank that ends every prompt. It marks the change of phrase, and a miss that's pressed a
 // moment late lands here, and not on the next phrase.
-pub const blank_time = 1s
+const blank_time = 1s
 
 pub type Answer = said | missed
 

@@ -11,7 +11,7 @@ pub fn Card.due(self) -> Duration { @last_end + @gap }
 pub type Cards = Map<Size, Card>
 
 // Introducing a phrase promises the player this many repeats of it.
-pub const first_repeats = 2
+const first_repeats = 2
 
 // How many of a phrase's first repeats are still to come.
 pub type Owed = Int where 0 <= it <= first_repeats

@@ -13,7 +13,7 @@ pub type Status =
 
 // The most that the clock moves at once. A longer delay means that the program was suspended or
 // kept waiting, so the player saw nothing, and counting it would cut a prompt off.
-pub const max_step = 250ms
+const max_step = 250ms
 
 // How many minutes a session can last. One is too short for a phrase and its first repeats. The
 // most is a day, since the whole session is planned again at each miss and each change of length.

@@ -333,7 +333,7 @@ test "a pause says so if nothing more fits, and resuming then ends the session" 
   expect bike.screen.has_quit()
 }
 
-// The old keys take one row at these widths, and the status line another.
+// The help for Space, p and q takes one row, and the status line another.
 test "the help for the length is shown whole, but never in a row that the prompt needs" {
   for columns in 40..=64 {
     for rows in 5..=18 {

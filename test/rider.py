@@ -10,11 +10,17 @@ import termios
 import time
 
 
+def open_terminal():
+    """Returns the two ends of a new terminal of 80 columns and 24 rows."""
+    keyboard, terminal = pty.openpty()
+    fcntl.ioctl(terminal, termios.TIOCSWINSZ, struct.pack("4H", 24, 80, 0, 0))
+    return keyboard, terminal
+
+
 @contextlib.contextmanager
 def launched(*arguments):
     """Gives the program, and the two ends of its terminal, once it has drawn its first screen."""
-    keyboard, terminal = pty.openpty()
-    fcntl.ioctl(terminal, termios.TIOCSWINSZ, struct.pack("4H", 24, 80, 0, 0))
+    keyboard, terminal = open_terminal()
     command = [os.environ["PROGRAM"], *arguments]
     program = subprocess.Popen(command, stdin=terminal, stdout=terminal)
     try:
@@ -28,8 +34,7 @@ def launched(*arguments):
 def in_shell(commands):
     """Like `launched`, but under a shell with job control, which Ctrl-Z needs. Gives the two ends of
     the terminal."""
-    keyboard, terminal = pty.openpty()
-    fcntl.ioctl(terminal, termios.TIOCSWINSZ, struct.pack("4H", 24, 80, 0, 0))
+    keyboard, terminal = open_terminal()
     shell = subprocess.Popen(["sh", "-mc", commands], preexec_fn=lambda: os.login_tty(terminal))
     try:
         wait_for(keyboard, b"READY", 30)
