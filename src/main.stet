@@ -51,7 +51,7 @@ fn main() -> u8 {
 
 // Runs a session and saves it. Returns the exit code for the way that it ended, and a receipt
 // unless there was nothing to save.
-fn ride(phrases: Deck, carried: Carried, minutes: Minutes, paths: Paths) -> (u8, Receipt?) {
+fn ride(phrases: Deck, take carried: Carried, minutes: Minutes, paths: Paths) -> (u8, Receipt?) {
   local = local_zone()
   bounds = Bounds { length: 1m * minutes, phrase_count: phrases.size, carried }
   var app = App { session: Session.new(bounds), keeps_progress: paths.progress is not none }

@@ -18,7 +18,8 @@ pub data Refusal { reason: LogLine }
 pub fn load(paths: Paths) -> (Deck, Carried) fails Refusal {
   phrases = read_phrases(paths)
   check_report_file(paths)
-  (phrases, read_carried(paths, phrases))
+  carried = read_carried(paths, phrases)
+  (phrases, carried)
 }
 
 fn read_phrases(paths: Paths) -> Deck {
