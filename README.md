@@ -134,7 +134,7 @@ The proofs hold for any number of phrases, any length, any carried levels and an
 
 Three gaps are shared by all of the rules, and are only tested:
 - **The keys.** The proofs say what a miss, a pause, a q or a change of length does to the session. They don't say that each key is read whenever it should be, or that the code for the keys and the screen does nothing besides, such as ending a prompt or a pause, or moving the clock. Ctrl-C and signals end the session from outside.
-- **What's shown.** The proofs end at the words and numbers that are handed over. It's proved that a prompt which fits is placed wholly inside its area, but not that all of its text is drawn. Nor is the text of the status line or the report, including the length that they give.
+- **What's shown.** The proofs end at the words and numbers that are handed over. It's proved that a prompt which fits is placed wholly inside its area, but not that all of its text is drawn. Nothing is proved about the text of the status line or the report, including the length that they give.
 - **The files.** Nothing is proved about reading the options, the phrases or the progress file, about which files are refused, or that the report and the levels are saved on every way out.
 
 The tests cover where those proofs stop:
@@ -160,7 +160,8 @@ Nothing is proved about panics. Indexes and arithmetic that aren't proved safe a
 | drill.stet | A session's run of prompts, and the claims about it |
 | session.stet | The clock, pausing, marking a miss and changing the length |
 | view.stet | The keys and the screen |
-| layout.stet, poster.stet, timeline.stet | Where the parts of the screen go, and the two largest, helped by large_digits.stet and clock_text.stet |
+| layout.stet | Which parts of the screen have room, and where they go |
+| poster.stet, timeline.stet | The middle of the screen and the plan below it, helped by large_digits.stet and clock_text.stet |
 | sighting.stet | Whether the player has seen the current prompt |
 | freeze.stet | Noticing that the terminal has stopped taking output |
 | interruptible.stet | Letting a signal end any wait for the terminal |
@@ -173,3 +174,5 @@ Nothing is proved about panics. Indexes and arithmetic that aren't proved safe a
 | model.tests | The plain model of the schedule |
 | main.tests, whole_program/ | Tests that run the whole program in simulation, with a file for each subject |
 | whole_program/support/ | Their helpers: the simulated machine, sample files, the terminal's picture, a terminal that can freeze, the ways out of a ride, and a simulated player |
+
+The scripts in test/ run the built program on a real pseudo-terminal.

@@ -59,8 +59,8 @@ pub ReleasingScreen is ScreenIo {
       :malformed => return :malformed
     }
 
-    // The held write still goes out, followed by the one that comes back to our screen. It takes us
-    // to be on our screen, so put us there first, or it would act on the shell's.
+    // On resuming, that held write is still sent, and then the one that comes back to our screen.
+    // It's meant to start from our screen, so go there first, or it would act on the shell's.
     Held.add(enter_screen)
     ScreenIo.suspend()
   }

@@ -1,4 +1,4 @@
-// Reads and checks the files before the first screen, so that no ride starts that can't be saved.
+// Reads and checks the files before the first screen, and refuses those that can't be used.
 import io
 import system
 import ./deck { Deck }
